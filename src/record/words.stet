@@ -1,0 +1,15 @@
+// The texts that people write in a repair's record.
+import unicode
+
+// Names a watch, a task or a part.
+pub type Label = Text
+  where it.size <= 200, "must have at most 200 bytes",
+    is_readable(it), "must have a letter or a digit"
+
+// Spaces, punctuation and invisible characters alone tell a reader nothing.
+pub fn is_readable(text: Str) -> Bool {
+  text.char_list().any(char => char.is_digit() or unicode.is_letter(char))
+}
+
+expect is_readable("Omega") and is_readable("321") and is_readable("竜頭")
+expect not is_readable(each("", " \t\n", "-", "\u{a0}", "\u{200b}"))

@@ -1,0 +1,37 @@
+// Steps that the scenes share. A scene runs the real server on a simulated network, disk and clock.
+import json
+import server/scenarios { Reply, TestClient, anonymous, as_user }
+import ./main
+
+pub fn with_server(scene: fn()) {
+  scenarios.run(main.main, settings: ["MANAGER_NAME=meg", "MANAGER_PASSWORD=meg password"], scene)
+}
+
+fn login_for(name: Str) -> Text {
+  json.object().put("name", name).put("password", "{name} password").finish()
+}
+
+pub fn sign_up(name: Str) -> TestClient {
+  as_user(name).with_login(anonymous().post("/join", login_for(name)))
+}
+
+pub fn log_in(name: Str) -> TestClient {
+  as_user(name).with_login(anonymous().post("/login", login_for(name)))
+}
+
+pub fn manager() -> TestClient { log_in("meg") }
+
+// Returns the new repair's path.
+pub fn open_repair(watchmaker: TestClient, customer: Str) -> Text {
+  body = json.object().put("customer", customer).put("watch", "{customer}'s Omega").finish()
+  "/repairs/{watchmaker.post("/repairs", body).text_at("id")}"
+}
+
+// A reply's status, and its error code if it has one, as in "409 closed".
+pub fn outcome(reply: Reply) -> Text {
+  if reply.status() < 400 {
+    "{reply.status()}"
+  } else {
+    "{reply.status()} {reply.text_at("error")}"
+  }
+}
