@@ -1,6 +1,40 @@
 // Who is asking, and which repairs they may reach.
+import error
+import server/http
+import server/private_rows { Private }
 import server/saved_state { Tx }
+import ./record/repair { Repair }
 import ./record/stamp { Person, Stamp }
+import ./roles
+import ./state { State }
+
+// Who is asking. The fields are private, so that a handler can't make one up.
+pub check Viewer { id: Text, role: Int }
+
+pub fn viewer_for(caller: http.SignedIn<Text>) -> Viewer {
+  claim result.id == caller.id and result.role == caller.role
+
+  Viewer { id: caller.id, role: caller.role }
+}
+
+// Returns the customer whose repairs the viewer is limited to, or none for a watchmaker.
+pub fn Viewer.only_customer(self) -> Str? {
+  if @role >= roles.watchmaker { none } else { @id }
+}
+
+// Returns none if the viewer may not see this repair.
+pub fn read_repair(viewer: Viewer, stored: Private<Repair>) -> read Repair? {
+  claim (result is not none) == (viewer.id == stored.owner or viewer.role >= roles.watchmaker)
+
+  if viewer.only_customer() is some(customer) and customer != stored.owner { return none }
+  stored.read(private_rows.read_as(stored.owner))
+}
+
+// Someone else's repair gets 404, as if it didn't exist.
+pub fn find_repair(state: State, viewer: Viewer, id: Str) -> Repair {
+  stored = error.found(state.repairs.get(id))
+  error.found(read_repair(viewer, stored))
+}
 
 // Signs an entry in the record. It comes from the change, so a request can't name someone else.
 pub fn stamp_of(tx: Tx) -> Stamp {

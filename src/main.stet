@@ -10,11 +10,17 @@ import server/auth
 import server/config
 import server/http
 import server/members
+import server/private_rows
 import server/saved_state
+import ./access
 import ./roles
 import ./routes/accounts
 import ./routes/repairs
 import ./state { database }
+
+// A stored repair can only be read by its owner or a watchmaker. That takes this claim and those in
+// access.stet.
+claim never uses private_rows.read_as except [access.read_repair]
 
 fn add_routes(edit router: http.Router<Text>) {
   accounts.add_routes(edit router)

@@ -1,13 +1,19 @@
 // Tests of the whole server. Each finds the routes by itself, including any that are added.
 import server/access_test { Customer }
 import server/request_search
-import server/scenarios
-import ./shop { manager, open_repair, sign_up, with_server }
+import server/scenarios { anonymous }
+import server/two_worlds
+import ./shop { log_in, manager, open_repair, sign_up, with_server }
 
 fn set_up_customer(name: Str) -> Customer {
-  (owner, meg) = (sign_up(name), manager())
+  (owner, spare, meg) = (sign_up(name), log_in(name), manager())
   _ = open_repair(meg, name)
-  Customer { people: [owner], staff: [meg], staff_only: ["POST /repairs"] }
+  Customer {
+    people: [owner],
+    staff: [meg],
+    staff_only: ["POST /repairs"],
+    leavers: [(spare, spare.new_request("POST", "/logout", ""))],
+  }
 }
 
 test "each route keeps customers apart" with scenarios {
@@ -18,4 +24,18 @@ test "each route keeps customers apart" with scenarios {
 // This fails if a request breaks a rule in state.stet, causes a panic or gets a 500.
 test "no sequence of requests breaks a rule" (seed: request_search.Seed) with scenarios {
   request_search.run(with_server, seed, set_up_customer)
+}
+
+// This runs in two worlds, and Ann has a repair in only one. It fails if any route then answers Bo
+// or a stranger differently.
+test "no other customer can tell that Ann has a repair" with scenarios {
+  two_worlds.run(with_server, worlds => {
+    (ann, bo) = (sign_up("ann"), set_up_customer("bo").people[0])
+    meg = manager()
+    _ = worlds.secretly(
+      owner: ann,
+      outsiders: [bo, anonymous()],
+      () => meg.post("/repairs", `{"customer":"ann","watch":"Omega"}`),
+    )
+  })
 }

@@ -5,8 +5,17 @@ import server/store
 import ./record/repair { Repair }
 import ./roles
 
+pub data RepairIndexes { owner: store.Index<Text> }
+
+pub RepairIndexes is store.Indexes<Text, Private<Repair>> {
+  fn add_keys(edit self, _id: Text, stored: Private<Repair>) { @owner.add(stored.owner) }
+}
+
 // A repair is one row, so each rule about it is checked and saved in one step.
-pub type State { pub repairs: store.Table<Text, Private<Repair>> = store.Table() }
+pub type State {
+  pub repairs: store.Table<Text, Private<Repair>, store.InMemory, RepairIndexes> = store.Table(),
+}
+
 pub State is store.Tables
 
 pub const database = saved_state.Database<State>.new()

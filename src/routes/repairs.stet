@@ -1,8 +1,9 @@
 // The routes for a repair as a whole.
 import error
 import json { Json }
-import server/http { Created, Reply, Request, Response, Staff }
+import server/http { Created, Reply, Request, Response, SignedIn, Staff }
 import server/private_rows { Private }
+import server/store
 import server/verbs { Verbs }
 import ../access
 import ../record/repair { Repair }
@@ -11,7 +12,11 @@ import ../record/words { Label }
 import ../state { database }
 import ./views
 
-pub fn add_routes(edit router: http.Router<Text>) { router.write("POST /repairs", open) }
+pub fn add_routes(edit router: http.Router<Text>) {
+  router.write("POST /repairs", open)
+  router.read("GET /repairs", list)
+  router.read("GET /repairs/:id", show)
+}
 
 data NewRepair is Json { customer: Text, watch: Label }
 
@@ -22,5 +27,40 @@ fn open(caller: Staff<Text>, request: Request, new: NewRepair) -> Response {
     id = tx.new_id()
     state.repairs.insert(id, Private(member.id, repair))
     Created(views.summary(id, repair)).respond()
+  })
+}
+
+type PageSize = Int where 1 <= it <= 200
+data Wanted is http.Query { from: Text = "", limit: PageSize = 50 }
+
+data RepairList { repairs: List<views.Summary>, next: Text? }
+RepairList is Json { writes_null = true }
+
+// The newest come first.
+fn list(caller: SignedIn<Text>, request: Request, wanted: Wanted) -> RepairList {
+  database.read(request, state => {
+    viewer = access.viewer_for(caller)
+    page = match viewer.only_customer() {
+      some(owner) => page_of(state.repairs.all_with_key(it => it.owner, owner), viewer, wanted)
+      none => page_of(state.repairs.all(), viewer, wanted)
+    }
+
+    RepairList { repairs: page.items, next: page.next }
+  })
+}
+
+fn page_of<O: store.Order<Text, Private<Repair>, store.InMemory>>(
+  take rows: store.Iter<Text, Private<Repair>, store.InMemory, O>,
+  viewer: access.Viewer,
+  wanted: Wanted,
+) -> store.Page<views.Summary> {
+  rows.reversed().page(wanted.from, wanted.limit, (id, stored) => {
+    views.summary(id, try access.read_repair(viewer, stored))
+  })
+}
+
+fn show(caller: SignedIn<Text>, request: Request, id: Str) -> views.Summary {
+  database.read(request, state => {
+    views.summary(id, access.find_repair(state, access.viewer_for(caller), id))
   })
 }
