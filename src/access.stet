@@ -1,6 +1,7 @@
 // Who is asking, and which repairs they may reach.
 import error
 import server/http
+import server/members
 import server/private_rows { Private }
 import server/saved_state { Tx }
 import ./record/repair { Repair }
@@ -34,6 +35,13 @@ pub fn read_repair(viewer: Viewer, stored: Private<Repair>) -> read Repair? {
 pub fn find_repair(state: State, viewer: Viewer, id: Str) -> Repair {
   stored = error.found(state.repairs.get(id))
   error.found(read_repair(viewer, stored))
+}
+
+pub fn as_manager(caller: http.Staff<Text>) -> members.Permission {
+  claim succeeds == (caller.role >= roles.manager)
+
+  if caller.role < roles.manager { fail error.forbidden("Only the manager can do that.") }
+  members.as_staff(caller)
 }
 
 // Signs an entry in the record. It comes from the change, so a request can't name someone else.

@@ -16,6 +16,7 @@ import ./access
 import ./roles
 import ./routes/accounts
 import ./routes/repairs
+import ./routes/staff
 import ./state { database }
 
 // A stored repair can only be read by its owner or a watchmaker. That takes this claim and those in
@@ -24,6 +25,7 @@ claim never uses private_rows.read_as except [access.read_repair]
 
 fn add_routes(edit router: http.Router<Text>) {
   accounts.add_routes(edit router)
+  staff.add_routes(edit router)
   repairs.add_routes(edit router)
   router.health("/healthz", () => true)
 }

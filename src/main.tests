@@ -1,4 +1,5 @@
 // Tests of the whole server. Each finds the routes by itself, including any that are added.
+import json
 import server/access_test { Customer }
 import server/request_search
 import server/scenarios { anonymous }
@@ -6,12 +7,16 @@ import server/two_worlds
 import ./shop { log_in, manager, open_repair, sign_up, with_server }
 
 fn set_up_customer(name: Str) -> Customer {
-  (owner, spare, meg) = (sign_up(name), log_in(name), manager())
+  password = "{name} password"
+  renewal = json.object().put("old_password", password).put("new_password", password).finish()
+  expect sign_up(name).post("/password", renewal).status() == 200
+
+  (owner, spare, meg) = (log_in(name), log_in(name), manager())
   _ = open_repair(meg, name)
   Customer {
     people: [owner],
     staff: [meg],
-    staff_only: ["POST /repairs"],
+    staff_only: ["POST /repairs", "/watchmakers/*"],
     leavers: [(spare, spare.new_request("POST", "/logout", ""))],
   }
 }

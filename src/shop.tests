@@ -21,6 +21,12 @@ pub fn log_in(name: Str) -> TestClient {
 
 pub fn manager() -> TestClient { log_in("meg") }
 
+pub fn hire(name: Str) -> TestClient {
+  watchmaker = sign_up(name)
+  expect manager().put("/watchmakers/{name}", "").status() == 204
+  watchmaker
+}
+
 // Returns the new repair's path.
 pub fn open_repair(watchmaker: TestClient, customer: Str) -> Text {
   body = json.object().put("customer", customer).put("watch", "{customer}'s Omega").finish()

@@ -1,0 +1,31 @@
+// The manager says which members are watchmakers.
+import error
+import server/http { Request, Response, Staff }
+import server/members
+import server/verbs { Verbs }
+import ../access
+import ../roles
+import ../state { database }
+
+pub fn add_routes(edit router: http.Router<Text>) {
+  router.write("PUT /watchmakers/:name", appoint)
+  router.write("DELETE /watchmakers/:name", dismiss)
+}
+
+fn appoint(caller: Staff<Text>, request: Request, name: Str) -> Response {
+  set_role(caller, request, name, roles.watchmaker)
+}
+
+// They keep their account, and with it any repairs of their own watches.
+fn dismiss(caller: Staff<Text>, request: Request, name: Str) -> Response {
+  set_role(caller, request, name, roles.customer)
+}
+
+fn set_role(caller: Staff<Text>, request: Request, name: Str, role: Int) -> Response {
+  permission = access.as_manager(caller)
+  database.write(request, caller, (_, tx) => {
+    member = error.found(tx.members.by_name(name))
+    members.set_role(edit tx, member.id, role, permission, database)
+    http.empty(204)
+  })
+}
