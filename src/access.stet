@@ -18,6 +18,13 @@ pub fn viewer_for(caller: http.SignedIn<Text>) -> Viewer {
   Viewer { id: caller.id, role: caller.role }
 }
 
+// Who a change is for. Use this inside one, so that a proof of the store's rules knows it too.
+pub fn writer_for(tx: Tx) -> Viewer {
+  claim result.id == tx.user_id and result.role == tx.role
+
+  Viewer { id: tx.user_id, role: tx.role }
+}
+
 // Returns the customer whose repairs the viewer is limited to, or none for a watchmaker.
 pub fn Viewer.only_customer(self) -> Str? {
   if @role >= roles.watchmaker { none } else { @id }

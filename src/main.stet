@@ -15,6 +15,7 @@ import server/saved_state
 import ./access
 import ./roles
 import ./routes/accounts
+import ./routes/estimates
 import ./routes/repairs
 import ./routes/staff
 import ./state { database }
@@ -27,6 +28,7 @@ fn add_routes(edit router: http.Router<Text>) {
   accounts.add_routes(edit router)
   staff.add_routes(edit router)
   repairs.add_routes(edit router)
+  estimates.add_routes(edit router)
   router.health("/healthz", () => true)
 }
 

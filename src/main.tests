@@ -4,7 +4,7 @@ import server/access_test { Customer }
 import server/request_search
 import server/scenarios { anonymous }
 import server/two_worlds
-import ./shop { log_in, manager, open_repair, sign_up, with_server }
+import ./shop { log_in, manager, open_repair, quote, sign_up, with_server }
 
 fn set_up_customer(name: Str) -> Customer {
   password = "{name} password"
@@ -12,11 +12,12 @@ fn set_up_customer(name: Str) -> Customer {
   expect sign_up(name).post("/password", renewal).status() == 200
 
   (owner, spare, meg) = (log_in(name), log_in(name), manager())
-  _ = open_repair(meg, name)
+  repair = open_repair(meg, name)
+  _ = quote(meg, repair, [("{name} clean", 2)])
   Customer {
     people: [owner],
     staff: [meg],
-    staff_only: ["POST /repairs", "/watchmakers/*"],
+    staff_only: ["POST /repairs", "/watchmakers/*", "POST /repairs/:id/estimates"],
     leavers: [(spare, spare.new_request("POST", "/logout", ""))],
   }
 }

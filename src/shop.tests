@@ -33,6 +33,14 @@ pub fn open_repair(watchmaker: TestClient, customer: Str) -> Text {
   "/repairs/{watchmaker.post("/repairs", body).text_at("id")}"
 }
 
+data Task is json.Json { item: Text, kind: Text = "task", price_cents: Int }
+
+// Writes an estimate with these items and prices.
+pub fn quote(watchmaker: TestClient, repair: Str, prices: [(Text, Int)]) -> Reply {
+  lines = prices.map(((item, price_cents)) => Task { item, price_cents })
+  watchmaker.post("{repair}/estimates", json.object().put("lines", lines).finish())
+}
+
 // A reply's status, and its error code if it has one, as in "409 closed".
 pub fn outcome(reply: Reply) -> Text {
   if reply.status() < 400 {

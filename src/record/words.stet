@@ -6,6 +6,9 @@ pub type Label = Text
   where it.size <= 200, "must have at most 200 bytes",
     is_readable(it), "must have a letter or a digit"
 
+// Anything more that someone wants to say. It may be empty.
+pub type Note = Text where it.size <= 1_000, "must have at most 1,000 bytes"
+
 // Spaces, punctuation and invisible characters alone tell a reader nothing.
 pub fn is_readable(text: Str) -> Bool {
   text.char_list().any(char => char.is_digit() or unicode.is_letter(char))

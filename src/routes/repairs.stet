@@ -59,8 +59,8 @@ fn page_of<O: store.Order<Text, Private<Repair>, store.InMemory>>(
   })
 }
 
-fn show(caller: SignedIn<Text>, request: Request, id: Str) -> views.Summary {
+fn show(caller: SignedIn<Text>, request: Request, id: Str) -> views.RepairView {
   database.read(request, state => {
-    views.summary(id, access.find_repair(state, access.viewer_for(caller), id))
+    views.of_repair(id, access.find_repair(state, access.viewer_for(caller), id))
   })
 }

@@ -1,0 +1,29 @@
+// The one path by which a route changes a repair.
+import error
+import server/http { Request, Response }
+import server/private_rows { Private }
+import server/saved_state
+import ../access
+import ../record/refusal { Refusal }
+import ../record/repair { Repair }
+import ../record/stamp { Stamp }
+import ../state { database }
+
+// Finds the repair, runs `change` on it with the caller's stamp, and saves it. That's one
+// transaction, so whatever `change` checks is still true when it's saved.
+pub inline fn change_repair(
+  caller: any saved_state.Author,
+  request: Request,
+  id: Str,
+  change: pure fn(edit Repair, Stamp) -> Response fails Refusal,
+) -> Response {
+  database.write(request, caller, (state, tx) => {
+    var repair = access.find_repair(state, access.writer_for(tx), id)
+    response = change(edit repair, access.stamp_of(tx)) catch refusal {
+      fail error.new(refusal.status, "{refusal.message}", code: "{refusal}")
+    }
+
+    state.repairs.put(id, Private(repair.owner.id, repair))
+    response
+  })
+}
