@@ -41,7 +41,9 @@ pub fn read_repair(viewer: Viewer, stored: Private<Repair>) -> read Repair? {
 // Someone else's repair gets 404, as if it didn't exist.
 pub fn find_repair(state: State, viewer: Viewer, id: Str) -> Repair {
   stored = error.found(state.repairs.get(id))
-  error.found(read_repair(viewer, stored))
+  repair = error.found(read_repair(viewer, stored))
+  if repair.owner.id != stored.owner { panic("a repair is stored under its owner") }
+  repair
 }
 
 pub fn as_manager(caller: http.Staff<Text>) -> members.Permission {

@@ -20,9 +20,9 @@ import ./routes/repairs
 import ./routes/staff
 import ./state { database }
 
-// A stored repair can only be read by its owner or a watchmaker. That takes this claim and those in
-// access.stet.
-claim never uses private_rows.read_as except [access.read_repair]
+// A stored repair can only be read by its owner, a watchmaker or the store's rules. That takes this
+// claim and those in access.stet.
+claim never uses private_rows.read_as except [access.read_repair, state.State.rules]
 
 fn add_routes(edit router: http.Router<Text>) {
   accounts.add_routes(edit router)

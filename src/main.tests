@@ -4,7 +4,7 @@ import server/access_test { Customer }
 import server/request_search
 import server/scenarios { anonymous }
 import server/two_worlds
-import ./shop { log_in, manager, open_repair, quote, sign_up, with_server }
+import ./shop { accept, decline, log_in, manager, open_repair, quote, sign_up, with_server }
 
 fn set_up_customer(name: Str) -> Customer {
   password = "{name} password"
@@ -13,7 +13,10 @@ fn set_up_customer(name: Str) -> Customer {
 
   (owner, spare, meg) = (log_in(name), log_in(name), manager())
   repair = open_repair(meg, name)
+  _ = quote(meg, repair, [("{name} clean", 3)])
+  _ = decline(owner, repair, 1)
   _ = quote(meg, repair, [("{name} clean", 2)])
+  _ = accept(owner, repair, 2)
   Customer {
     people: [owner],
     staff: [meg],

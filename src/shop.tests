@@ -41,6 +41,14 @@ pub fn quote(watchmaker: TestClient, repair: Str, prices: [(Text, Int)]) -> Repl
   watchmaker.post("{repair}/estimates", json.object().put("lines", lines).finish())
 }
 
+pub fn accept(client: TestClient, repair: Str, number: Int) -> Reply {
+  client.post("{repair}/estimates/{number}/accept", "")
+}
+
+pub fn decline(client: TestClient, repair: Str, number: Int) -> Reply {
+  client.post("{repair}/estimates/{number}/decline", "")
+}
+
 // A reply's status, and its error code if it has one, as in "409 closed".
 pub fn outcome(reply: Reply) -> Text {
   if reply.status() < 400 {

@@ -2,6 +2,7 @@
 import server/private_rows { Private }
 import server/saved_state { Tx }
 import server/store
+import ./record/history
 import ./record/repair { Repair }
 import ./roles
 
@@ -30,12 +31,42 @@ pub State is saved_state.Stored {
       was is none or was?.owner == now?.owner
     })
 
-    tx.guard_rule("a repair is never removed, or given to someone else", stays_with_owner)
+    kept_owner =
+      tx.keeps_rule("a repair is never removed, or given to someone else", stays_with_owner)
+    proved require kept_owner
 
     opened_by_shop = repairs.all_changes(before.repairs, (_, was, _) => {
       was is not none or tx.role >= roles.watchmaker
     })
 
     tx.guard_rule("only a watchmaker opens a repair", opened_by_shop)
+
+    only_grows = all_edits(before, after, (was, now) => history.is_kept(was, now))
+    kept_history = tx.keeps_rule("the record is never rewritten", only_grows)
+    proved require kept_history
+
+    owner_decides = all_edits(before, after, (was, now) => {
+      tx.user_id == was.owner.id or history.has_same_decisions(was, now)
+    })
+
+    kept_consent = tx.keeps_rule("nobody decides for the owner", owner_decides)
+    proved require kept_consent
+
+    shop_records = all_edits(before, after, (was, now) => {
+      tx.role >= roles.watchmaker or history.has_same_entries(was, now)
+    })
+
+    tx.guard_rule("only a watchmaker records the shop's side", shop_records)
   }
+}
+
+// Returns whether `rule` is true of each repair that was edited, as it was and as it is now.
+inline fn all_edits(before: State, after: State, rule: fn(Repair, Repair) -> Bool) -> Bool {
+  after.repairs.all_changes(before.repairs, (_, old_row, new_row) => {
+    (some(was), some(now)) = (old_row, new_row) else return true
+    reader = private_rows.read_as(was.owner)
+    was.read(reader) is some(old_repair)
+      and now.read(reader) is some(new_repair)
+      and rule(old_repair, new_repair)
+  })
 }

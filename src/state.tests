@@ -1,6 +1,6 @@
 // These tests break each rule in `State.rules` on purpose. The routes never do, so nothing else
 // would notice if a rule were weakened or removed.
-import ./record/samples { repair_of }
+import ./record/samples { answered, quoted, repair_of }
 
 // Returns whether the rules let `user` replace a stored repair. Walt is the only watchmaker.
 fn is_allowed(user: Str, was: Repair?, now: Repair?) -> Bool {
@@ -27,4 +27,19 @@ test "a repair is never removed, or given to someone else" {
 test "only a watchmaker opens a repair" {
   expect is_allowed("walt", none, repair_of("ann"))
   expect not is_allowed("ann", none, repair_of("ann"))
+}
+
+test "an estimate and its answer are never rewritten" {
+  user = each("ann", "walt")
+  expect not is_allowed(user, quoted(), repair_of("ann"))
+  expect not is_allowed(user, quoted(200), quoted(900))
+  expect not is_allowed(user, answered(:declined), answered(:accepted))
+  expect not is_allowed(user, answered(:accepted), quoted())
+}
+
+test "only a watchmaker writes an estimate, and only the owner answers it" {
+  expect is_allowed("walt", repair_of("ann"), quoted())
+  expect not is_allowed("ann", repair_of("ann"), quoted())
+  expect is_allowed("ann", quoted(), answered(:accepted))
+  expect not is_allowed(each("walt", "bo", ""), quoted(), answered(:accepted))
 }

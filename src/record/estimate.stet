@@ -19,6 +19,11 @@ fn has_distinct_items(lines: [Line]) -> Bool {
   lines.all(line => lines.count(other => other.item == line.item) == 1)
 }
 
-pub data Estimate { lines: Lines, note: Note, written: Stamp }
+pub type Decision = accepted | declined
+pub data Answer { decision: Decision, given: Stamp }
+
+pub data Estimate { lines: Lines, note: Note, written: Stamp, answer: Answer? = none }
+
+pub fn Estimate.is_accepted(self) -> Bool { @answer?.decision == some(Decision.accepted) }
 
 pub fn Estimate.total(self) -> Int { @lines.sum(line => line.price_cents) }

@@ -1,4 +1,5 @@
 // Plain values for the tests that need no server.
+import ./estimate { Line }
 import ./repair { Repair }
 import ./stamp { Person, Stamp }
 
@@ -6,3 +7,16 @@ pub fn by(name: Str) -> Stamp { Stamp { by: Person { id: name, name }, at: Momen
 
 // A repair that Walt, a watchmaker, has just opened.
 pub fn repair_of(owner: Str) -> Repair { Repair(by(owner).by, "Omega", by("walt")) }
+
+// Ann's repair, with an estimate for a cleaning that awaits her answer.
+pub fn quoted(price_cents: estimate.Cents = 200) -> Repair {
+  var repair = repair_of("ann")
+  repair.write_estimate([Line { item: "clean", kind: :task, price_cents }], "", by("walt"))
+  repair
+}
+
+pub fn answered(decision: estimate.Decision) -> Repair {
+  var repair = quoted()
+  repair.answer(0, decision, by("ann"))
+  repair
+}

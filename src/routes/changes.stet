@@ -9,6 +9,9 @@ import ../record/repair { Repair }
 import ../record/stamp { Stamp }
 import ../state { database }
 
+// Clients count a repair's entries from 1, and the record counts them from 0.
+pub type Number = Int where it >= 1
+
 // Finds the repair, runs `change` on it with the caller's stamp, and saves it. That's one
 // transaction, so whatever `change` checks is still true when it's saved.
 pub inline fn change_repair(

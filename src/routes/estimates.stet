@@ -1,10 +1,10 @@
-// The routes for writing estimates.
+// The routes for writing and answering estimates.
 import json { Json }
-import server/http { Created, Reply, Request, Response, Staff }
+import server/http { Created, Reply, Request, Response, SignedIn, Staff }
 import server/verbs { Verbs }
-import ../record/estimate { Lines }
+import ../record/estimate { Decision, Lines }
 import ../record/words { Note }
-import ./changes { change_repair }
+import ./changes { Number, change_repair }
 import ./views
 
 pub fn add_routes(edit router: http.Router<Text>) {
@@ -12,6 +12,9 @@ pub fn add_routes(edit router: http.Router<Text>) {
   router.with(http.Options { max_body: 256 << 10 }, group => {
     group.write("POST /repairs/:id/estimates", write)
   })
+
+  router.write("POST /repairs/:id/estimates/:number/accept", accept_estimate)
+  router.write("POST /repairs/:id/estimates/:number/decline", decline_estimate)
 }
 
 data NewEstimate is Json { lines: Lines, note: Note = "" }
@@ -20,5 +23,26 @@ fn write(caller: Staff<Text>, request: Request, id: Str, new: NewEstimate) -> Re
   change_repair(caller, request, id, (repair, stamp) => {
     repair.write_estimate(new.lines, new.note, stamp)
     Created(views.of_estimate(repair, repair.estimates.size - 1)).respond()
+  })
+}
+
+fn accept_estimate(caller: SignedIn<Text>, request: Request, id: Str, number: Number) -> Response {
+  answer(caller, request, id, number - 1, :accepted)
+}
+
+fn decline_estimate(caller: SignedIn<Text>, request: Request, id: Str, number: Number) -> Response {
+  answer(caller, request, id, number - 1, :declined)
+}
+
+fn answer(
+  caller: SignedIn<Text>,
+  request: Request,
+  id: Str,
+  at: Int,
+  decision: Decision,
+) -> Response {
+  change_repair(caller, request, id, (repair, stamp) => {
+    repair.answer(at, decision, stamp)
+    http.json_of(200, views.of_estimate(repair, at))
   })
 }

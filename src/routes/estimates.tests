@@ -1,5 +1,6 @@
+import tasks
 import server/scenarios
-import ../shop { hire, open_repair, outcome, quote, sign_up, with_server }
+import ../shop { accept, decline, hire, manager, open_repair, outcome, quote, sign_up, with_server }
 
 test "a watchmaker writes an estimate and a revision, and the owner reads both" with scenarios {
   with_server(() => {
@@ -40,5 +41,65 @@ test "a repair holds 50 estimates" with scenarios {
     }
 
     expect outcome(quote(walt, repair, [("clean", 1)])) == "409 record_full"
+  })
+}
+
+test "only the owner answers an estimate, and only once" with scenarios {
+  with_server(() => {
+    (ann, bo, walt) = (sign_up("ann"), sign_up("bo"), hire("walt"))
+    repair = open_repair(walt, "ann")
+    _ = quote(walt, repair, [("clean", 200)])
+    for (client, refusal) in [
+      (bo, "404 not_found"),
+      (walt, "403 not_owner"),
+      (manager(), "403 not_owner"),
+    ] {
+      expect outcome(accept(client, repair, 1)) == refusal
+      expect outcome(decline(client, repair, 1)) == refusal
+    }
+
+    for number in [-1, 0, 2] { expect accept(ann, repair, number).status() == 404 }
+    expect ann.get(repair).text_at("estimates.0.status") == "awaiting_answer"
+
+    expect accept(ann, repair, 1).text_at("answered.by") == "ann"
+    expect outcome(decline(ann, repair, 1)) == "409 already_answered"
+    expect walt.get(repair).text_at("estimates.0.status") == "accepted"
+  })
+}
+
+test "a revision replaces a waiting estimate, but an accepted one only once it's accepted"
+    with scenarios {
+  with_server(() => {
+    (ann, walt) = (sign_up("ann"), hire("walt"))
+    repair = open_repair(walt, "ann")
+    for price in [100, 200] { _ = quote(walt, repair, [("clean", price)]) }
+    expect outcome(accept(ann, repair, 1)) == "409 superseded"
+    expect ann.get(repair).text_at("estimates.0.status") == "superseded"
+    expect accept(ann, repair, 2).status() == 200
+
+    _ = quote(walt, repair, [("clean", 300)])
+    expect ann.get(repair).int_at("agreed_estimate") == 2
+    expect decline(ann, repair, 3).text_at("status") == "declined"
+    expect ann.get(repair).int_at("agreed_estimate") == 2
+
+    _ = quote(walt, repair, [("clean", 250)])
+    expect accept(ann, repair, 4).status() == 200
+    expect ann.get(repair).int_at("agreed_estimate") == 4
+  })
+}
+
+test "an owner never accepts a revision that arrives as they answer" with scenarios {
+  with_server(() => {
+    (ann, walt) = (sign_up("ann"), hire("walt"))
+    repair = open_repair(walt, "ann")
+    _ = quote(walt, repair, [("clean", 100)])
+    (answer, _) = simulate(only: [], () => {
+      tasks.all(() => outcome(accept(ann, repair, 1)), () => quote(walt, repair, [("clean", 900)]))
+    })
+
+    seen = ann.get(repair)
+    expect (answer, seen.text_at("estimates.0.status")) is ("200", "accepted")
+      | ("409 superseded", "superseded")
+    expect seen.text_at("estimates.1.status") == "awaiting_answer"
   })
 }

@@ -15,30 +15,46 @@ pub fn summary(id: Str, repair: Repair) -> Summary {
   Summary { id, customer: repair.owner.name, watch: repair.watch, opened: of_stamp(repair.opened) }
 }
 
-pub data RepairView is Json { summary: format.Flat<Summary>, estimates: List<EstimateView> }
+pub data RepairView is Json {
+  summary: format.Flat<Summary>,
+  agreed_estimate: Int?,
+  estimates: List<EstimateView>,
+}
 
 pub fn of_repair(id: Str, repair: Repair) -> RepairView {
   RepairView {
     summary: format.Flat(summary(id, repair)),
+    agreed_estimate: repair.agreed_at().map(at => at + 1),
     estimates: List.filled_by(repair.estimates.size, at => of_estimate(repair, at)),
   }
 }
 
+pub type EstimateStatus = awaiting_answer | accepted | declined | superseded
+
 pub data EstimateView is Json {
   number: Int,
+  status: EstimateStatus,
   lines: List<Line>,
   total_cents: Int,
   note: Text,
   written: StampView,
+  answered: StampView?,
 }
 
 pub fn of_estimate(repair: Repair, at: Int) -> EstimateView {
   estimate = repair.estimates[at]
   EstimateView {
     number: at + 1,
+    status: match estimate.answer?.decision {
+      some(:accepted) => :accepted
+      some(:declined) => :declined
+      none if at < repair.estimates.size - 1 => :superseded
+      none => :awaiting_answer
+    },
     lines: estimate.lines,
     total_cents: estimate.total(),
     note: estimate.note,
     written: of_stamp(estimate.written),
+    answered: estimate.answer.map(answer => of_stamp(answer.given)),
   }
 }

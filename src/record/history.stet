@@ -1,0 +1,30 @@
+// Compares a repair before and after a change, for the store's rules. These don't call the methods
+// that make the changes, so that one slip can't be in both.
+import ./repair { Repair }
+
+// Returns whether everything that was on the record still is.
+pub fn is_kept(was: Repair, now: Repair) -> Bool {
+  now.owner == was.owner
+    and now.watch == was.watch
+    and now.opened == was.opened
+    and keeps_estimates(was, now)
+}
+
+fn keeps_estimates(was: Repair, now: Repair) -> Bool {
+  was.estimates.size <= now.estimates.size and every at in 0..was.estimates.size {
+    now.estimates[at].lines == was.estimates[at].lines
+      and now.estimates[at].note == was.estimates[at].note
+      and now.estimates[at].written == was.estimates[at].written
+      and (was.estimates[at].answer is none or now.estimates[at].answer == was.estimates[at].answer)
+  }
+}
+
+// Returns whether nothing was decided that's the owner's to decide.
+pub fn has_same_decisions(was: Repair, now: Repair) -> Bool {
+  every at in 0..now.estimates.size { now.estimates[at].answer == was.estimates.get(at)?.answer }
+}
+
+// Returns whether nothing was recorded that's the shop's to record.
+pub fn has_same_entries(was: Repair, now: Repair) -> Bool {
+  now.estimates.size == was.estimates.size
+}
