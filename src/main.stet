@@ -15,6 +15,7 @@ import server/saved_state
 import ./access
 import ./roles
 import ./routes/accounts
+import ./routes/bill
 import ./routes/estimates
 import ./routes/repairs
 import ./routes/staff
@@ -29,6 +30,7 @@ fn add_routes(edit router: http.Router<Text>) {
   staff.add_routes(edit router)
   repairs.add_routes(edit router)
   estimates.add_routes(edit router)
+  bill.add_routes(edit router)
   router.health("/healthz", () => true)
 }
 

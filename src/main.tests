@@ -4,7 +4,7 @@ import server/access_test { Customer }
 import server/request_search
 import server/scenarios { anonymous }
 import server/two_worlds
-import ./shop { accept, decline, log_in, manager, open_repair, quote, sign_up, with_server }
+import ./shop { accept, charge, decline, log_in, manager, open_repair, quote, sign_up, with_server }
 
 fn set_up_customer(name: Str) -> Customer {
   password = "{name} password"
@@ -17,10 +17,16 @@ fn set_up_customer(name: Str) -> Customer {
   _ = decline(owner, repair, 1)
   _ = quote(meg, repair, [("{name} clean", 2)])
   _ = accept(owner, repair, 2)
+  _ = charge(meg, repair, "{name} clean", 1)
   Customer {
     people: [owner],
     staff: [meg],
-    staff_only: ["POST /repairs", "/watchmakers/*", "POST /repairs/:id/estimates"],
+    staff_only: [
+      "POST /repairs",
+      "/watchmakers/*",
+      "POST /repairs/:id/estimates",
+      "/repairs/:id/work/*",
+    ],
     leavers: [(spare, spare.new_request("POST", "/logout", ""))],
   }
 }

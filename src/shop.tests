@@ -49,6 +49,13 @@ pub fn decline(client: TestClient, repair: Str, number: Int) -> Reply {
   client.post("{repair}/estimates/{number}/decline", "")
 }
 
+pub fn charge(watchmaker: TestClient, repair: Str, item: Str, cents: Int) -> Reply {
+  watchmaker.post(
+    "{repair}/work",
+    json.object().put("item", item).put("charge_cents", cents).finish(),
+  )
+}
+
 // A reply's status, and its error code if it has one, as in "409 closed".
 pub fn outcome(reply: Reply) -> Text {
   if reply.status() < 400 {

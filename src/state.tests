@@ -1,6 +1,6 @@
 // These tests break each rule in `State.rules` on purpose. The routes never do, so nothing else
 // would notice if a rule were weakened or removed.
-import ./record/samples { answered, quoted, repair_of }
+import ./record/samples { answered, charged, quoted, repair_of }
 
 // Returns whether the rules let `user` replace a stored repair. Walt is the only watchmaker.
 fn is_allowed(user: Str, was: Repair?, now: Repair?) -> Bool {
@@ -42,4 +42,11 @@ test "only a watchmaker writes an estimate, and only the owner answers it" {
   expect not is_allowed("ann", repair_of("ann"), quoted())
   expect is_allowed("ann", quoted(), answered(:accepted))
   expect not is_allowed(each("walt", "bo", ""), quoted(), answered(:accepted))
+}
+
+test "only a watchmaker records work, and it's never rewritten" {
+  expect is_allowed("walt", answered(:accepted), charged(1))
+  expect not is_allowed("ann", answered(:accepted), charged(1))
+  expect not is_allowed("walt", charged(1), charged(2))
+  expect not is_allowed("walt", charged(1), answered(:accepted))
 }

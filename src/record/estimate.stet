@@ -24,6 +24,6 @@ pub data Answer { decision: Decision, given: Stamp }
 
 pub data Estimate { lines: Lines, note: Note, written: Stamp, answer: Answer? = none }
 
-pub fn Estimate.is_accepted(self) -> Bool { @answer?.decision == some(Decision.accepted) }
-
 pub fn Estimate.total(self) -> Int { @lines.sum(line => line.price_cents) }
+
+pub fn Estimate.lists(self, item: Str) -> Bool { @lines.any(line => line.item == item) }

@@ -8,6 +8,7 @@ pub fn is_kept(was: Repair, now: Repair) -> Bool {
     and now.watch == was.watch
     and now.opened == was.opened
     and keeps_estimates(was, now)
+    and keeps_work(was, now)
 }
 
 fn keeps_estimates(was: Repair, now: Repair) -> Bool {
@@ -19,6 +20,10 @@ fn keeps_estimates(was: Repair, now: Repair) -> Bool {
   }
 }
 
+fn keeps_work(was: Repair, now: Repair) -> Bool {
+  was.work.size <= now.work.size and every at in 0..was.work.size { now.work[at] == was.work[at] }
+}
+
 // Returns whether nothing was decided that's the owner's to decide.
 pub fn has_same_decisions(was: Repair, now: Repair) -> Bool {
   every at in 0..now.estimates.size { now.estimates[at].answer == was.estimates.get(at)?.answer }
@@ -26,5 +31,5 @@ pub fn has_same_decisions(was: Repair, now: Repair) -> Bool {
 
 // Returns whether nothing was recorded that's the shop's to record.
 pub fn has_same_entries(was: Repair, now: Repair) -> Bool {
-  now.estimates.size == was.estimates.size
+  now.estimates.size == was.estimates.size and now.work == was.work
 }

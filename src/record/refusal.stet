@@ -1,9 +1,14 @@
 // Why a repair refuses a change. A client gets the case's name as the error's code.
 
-pub table Refusal  | status: u16 | message: Literal {
-  not_found        | 404         | "This repair has no entry with that number."
-  not_owner        | 403         | "Only the watch's owner can decide that."
-  record_full      | 409         | "This repair has no room for more of those."
-  already_answered | 409         | "That estimate has been answered."
-  superseded       | 409         | "A newer estimate has replaced that one."
+pub table Refusal      | status: u16 | message: Literal {
+  not_found            | 404         | "This repair has no entry with that number."
+  not_owner            | 403         | "Only the watch's owner can decide that."
+  record_full          | 409         | "This repair has no room for more of those."
+  already_answered     | 409         | "That estimate has been answered."
+  superseded           | 409         | "A newer estimate has replaced that one."
+  bill_not_covered     | 409         | "That estimate doesn't cover the work already on the bill."
+  no_accepted_estimate | 409         | "The owner hasn't accepted an estimate."
+  not_on_estimate      | 409         | "That item isn't on the latest accepted estimate."
+  over_estimate        | 409         | "That would push the bill past the latest accepted estimate."
+  over_item_price      | 409         | "That would charge more for the item than its agreed price."
 }

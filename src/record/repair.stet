@@ -1,9 +1,10 @@
 // The record of one watch's repair. Only the methods here can change it.
 import server/store
-import ./estimate { Answer, Decision, Estimate, Lines }
+import ./estimate { Answer, Cents, Decision, Estimate, Lines }
 import ./refusal { Refusal }
 import ./stamp { Person, Stamp }
 import ./words { Label, Note }
+import ./work { Work, WorkLog }
 
 const max_estimates = 50
 
@@ -12,10 +13,43 @@ pub type Repair {
   pub readonly watch: Label,
   pub readonly opened: Stamp,
   pub readonly estimates: List<Estimate> = [],  // oldest first
+  pub readonly agreed_at: Int? = none,
+  pub readonly work: WorkLog = [],
 }
   // Nobody but the owner has answered an estimate.
   claim every estimate in @estimates {
     if estimate.answer is some(answer) { answer.given.by.id == @owner.id }
+  }
+
+  // `agreed_at` is the position of the latest accepted estimate.
+  claim if @agreed_at is some(at) {
+    0 <= at < @estimates.size
+      and @estimates[at].answer is some(answer)
+      and answer.decision is :accepted
+  }
+
+  claim every at in 0..@estimates.size {
+    if @estimates[at].answer is some(answer) and answer.decision is :accepted {
+      @agreed_at is some(latest) and at <= latest
+    }
+  }
+
+  // There's no work without an accepted estimate, and the bill is within the latest one. These
+  // spell out their own sums, so that a slip in the code's can't hide in them too.
+  claim if @agreed_at is none { @work.size == 0 }
+  claim if @agreed_at is some(at) {
+    every entry in @work { @estimates[at].lines.any(line => line.item == entry.item) }
+  }
+
+  claim if @agreed_at is some(at) {
+    @work.sum(entry => entry.charge_cents) <= @estimates[at].lines.sum(line => line.price_cents)
+  }
+
+  claim if @agreed_at is some(at) {
+    every line in @estimates[at].lines {
+      @work.sum(entry => if entry.item == line.item { entry.charge_cents } else { 0 })
+        <= line.price_cents
+    }
   }
 
 pub Repair is store.Row
@@ -25,15 +59,25 @@ pub fn Repair.new(take owner: Person, take watch: Label, take opened: Stamp) -> 
   Repair { owner, watch, opened }
 }
 
-// Returns the position of the latest accepted estimate.
-pub fn Repair.agreed_at(self) -> Int? {
-  @estimates.find_last_where(estimate => estimate.is_accepted())
+pub fn Repair.bill(self) -> Int { @work.sum(entry => entry.charge_cents) }
+
+fn Repair.billed_for(self, item: Str) -> Int {
+  @work.sum(entry => if entry.item == item { entry.charge_cents } else { 0 })
+}
+
+// Returns whether the bill so far would be allowed under this estimate.
+pub fn Repair.is_covered_by(self, estimate: Estimate) -> Bool {
+  @work.all(entry => estimate.lists(entry.item))
+    and @bill() <= estimate.total()
+    and estimate.lines.all(line => @billed_for(line.item) <= line.price_cents)
 }
 
 // An earlier estimate that's still waiting can no longer be answered.
 pub fn Repair.write_estimate(edit self, take lines: Lines, take note: Note, take written: Stamp) {
   if @estimates.size >= max_estimates { fail Refusal.record_full }
-  @estimates.push(Estimate { lines, note, written })
+  estimate = Estimate { lines, note, written }
+  if not @is_covered_by(estimate) { fail Refusal.bill_not_covered }
+  @estimates.push(estimate)
 }
 
 // The owner names the estimate, so they can't accept a revision that arrived while they were
@@ -43,5 +87,29 @@ pub fn Repair.answer(edit self, at: Int, decision: Decision, take given: Stamp) 
   estimate = @estimates.get(at) else fail Refusal.not_found
   if estimate.answer is not none { fail Refusal.already_answered }
   if at != @estimates.size - 1 { fail Refusal.superseded }
+
+  // Work may have gone on under the earlier estimate while this one waited.
+  if decision is :accepted and not @is_covered_by(estimate) { fail Refusal.bill_not_covered }
   @estimates[at].answer = Answer { decision, given }
+  if decision is :accepted { @agreed_at = at }
+}
+
+pub fn Repair.record_work(
+  edit self,
+  take item: Label,
+  charge_cents: Cents,
+  take note: Note,
+  take recorded: Stamp,
+) {
+  if @work.size >= work.max_entries { fail Refusal.record_full }
+  agreed = @estimates[@agreed_at else fail Refusal.no_accepted_estimate]
+  if not agreed.lists(item) { fail Refusal.not_on_estimate }
+  if @bill() + charge_cents > agreed.total() { fail Refusal.over_estimate }
+
+  item_total = @billed_for(item) + charge_cents
+  if agreed.lines.any(line => line.item == item and item_total > line.price_cents) {
+    fail Refusal.over_item_price
+  }
+
+  @work.push(Work { item, charge_cents, note, recorded })
 }

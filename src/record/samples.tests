@@ -20,3 +20,9 @@ pub fn answered(decision: estimate.Decision) -> Repair {
   repair.answer(0, decision, by("ann"))
   repair
 }
+
+pub fn charged(cents: estimate.Cents) -> Repair {
+  var repair = answered(:accepted)
+  repair.record_work("clean", cents, "", by("walt"))
+  repair
+}

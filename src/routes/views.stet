@@ -9,27 +9,41 @@ pub data StampView is Json { by: Text, at: Moment }
 
 fn of_stamp(stamp: Stamp) -> StampView { StampView { by: stamp.by.name, at: stamp.at } }
 
-pub data Summary is Json { id: Text, customer: Text, watch: Text, opened: StampView }
+pub data Summary is Json {
+  id: Text,
+  customer: Text,
+  watch: Text,
+  opened: StampView,
+  bill_cents: Int,
+}
 
 pub fn summary(id: Str, repair: Repair) -> Summary {
-  Summary { id, customer: repair.owner.name, watch: repair.watch, opened: of_stamp(repair.opened) }
+  Summary {
+    id,
+    customer: repair.owner.name,
+    watch: repair.watch,
+    opened: of_stamp(repair.opened),
+    bill_cents: repair.bill(),
+  }
 }
 
 pub data RepairView is Json {
   summary: format.Flat<Summary>,
   agreed_estimate: Int?,
   estimates: List<EstimateView>,
+  work: List<WorkView>,
 }
 
 pub fn of_repair(id: Str, repair: Repair) -> RepairView {
   RepairView {
     summary: format.Flat(summary(id, repair)),
-    agreed_estimate: repair.agreed_at().map(at => at + 1),
+    agreed_estimate: repair.agreed_at.map(at => at + 1),
     estimates: List.filled_by(repair.estimates.size, at => of_estimate(repair, at)),
+    work: List.filled_by(repair.work.size, at => of_work(repair, at)),
   }
 }
 
-pub type EstimateStatus = awaiting_answer | accepted | declined | superseded
+pub type EstimateStatus = awaiting_answer | accepted | declined | superseded | outdated
 
 pub data EstimateView is Json {
   number: Int,
@@ -49,6 +63,7 @@ pub fn of_estimate(repair: Repair, at: Int) -> EstimateView {
       some(:accepted) => :accepted
       some(:declined) => :declined
       none if at < repair.estimates.size - 1 => :superseded
+      none if not repair.is_covered_by(estimate) => :outdated
       none => :awaiting_answer
     },
     lines: estimate.lines,
@@ -56,5 +71,24 @@ pub fn of_estimate(repair: Repair, at: Int) -> EstimateView {
     note: estimate.note,
     written: of_stamp(estimate.written),
     answered: estimate.answer.map(answer => of_stamp(answer.given)),
+  }
+}
+
+pub data WorkView is Json {
+  number: Int,
+  item: Text,
+  charge_cents: Int,
+  note: Text,
+  recorded: StampView,
+}
+
+pub fn of_work(repair: Repair, at: Int) -> WorkView {
+  entry = repair.work[at]
+  WorkView {
+    number: at + 1,
+    item: entry.item,
+    charge_cents: entry.charge_cents,
+    note: entry.note,
+    recorded: of_stamp(entry.recorded),
   }
 }

@@ -1,0 +1,21 @@
+// The routes for the work on a repair's bill.
+import json { Json }
+import server/http { Created, Reply, Request, Response, Staff }
+import server/verbs { Verbs }
+import ../record/estimate { Cents }
+import ../record/words { Label, Note }
+import ./changes { change_repair }
+import ./views
+
+pub fn add_routes(edit router: http.Router<Text>) {
+  router.write("POST /repairs/:id/work", record_work)
+}
+
+data NewWork is Json { item: Label, charge_cents: Cents, note: Note = "" }
+
+fn record_work(caller: Staff<Text>, request: Request, id: Str, new: NewWork) -> Response {
+  change_repair(caller, request, id, (repair, stamp) => {
+    repair.record_work(new.item, new.charge_cents, new.note, stamp)
+    Created(views.of_work(repair, repair.work.size - 1)).respond()
+  })
+}

@@ -1,0 +1,103 @@
+import tasks
+import server/scenarios { TestClient }
+import ../shop { accept, charge, decline, hire, open_repair, outcome, quote, sign_up, with_server }
+
+// Ann has accepted a cleaning for 200 and a spring for 50.
+fn with_agreed_repair(scene: fn(TestClient, TestClient, Str)) {
+  with_server(() => {
+    (ann, walt) = (sign_up("ann"), hire("walt"))
+    repair = open_repair(walt, "ann")
+    _ = quote(walt, repair, [("clean", 200), ("spring", 50)])
+    expect accept(ann, repair, 1).status() == 200
+    scene(ann, walt, repair)
+  })
+}
+
+test "no work is allowed until an estimate is accepted" with scenarios {
+  with_server(() => {
+    (ann, walt) = (sign_up("ann"), hire("walt"))
+    repair = open_repair(walt, "ann")
+    expect outcome(charge(walt, repair, "clean", 0)) == "409 no_accepted_estimate"
+    _ = quote(walt, repair, [("clean", 200)])
+    expect outcome(charge(walt, repair, "clean", 0)) == "409 no_accepted_estimate"
+    _ = decline(ann, repair, 1)
+    expect outcome(charge(walt, repair, "clean", 0)) == "409 no_accepted_estimate"
+  })
+}
+
+test "work is billed up to the agreed prices, and not a cent more" with scenarios {
+  with_agreed_repair((ann, walt, repair) => {
+    expect charge(ann, repair, "clean", 1).status() == 403
+    expect charge(walt, repair, "clean", -1).status() == 400
+    expect outcome(charge(walt, repair, "polish", 0)) == "409 not_on_estimate"
+    expect outcome(charge(walt, repair, "clean", 251)) == "409 over_estimate"
+    expect outcome(charge(walt, repair, "clean", 201)) == "409 over_item_price"
+    for cents in [150, 50] { expect charge(walt, repair, "clean", cents).status() == 201 }
+    expect outcome(charge(walt, repair, "clean", 1)) == "409 over_item_price"
+    expect charge(walt, repair, "spring", 50).int_at("number") == 3
+    expect outcome(charge(walt, repair, "spring", 1)) == "409 over_estimate"
+
+    seen = ann.get(repair)
+    expect seen.int_at("bill_cents") == 250 and seen.int_at("work.0.charge_cents") == 150
+    expect seen.text_at("work.2.item") == "spring" and seen.text_at("work.2.recorded.by") == "walt"
+  })
+}
+
+test "a revision allows nothing until it's accepted, and then it alone counts" with scenarios {
+  with_agreed_repair((ann, walt, repair) => {
+    _ = quote(walt, repair, [("clean", 400), ("staff", 90)])
+    expect outcome(charge(walt, repair, "staff", 1)) == "409 not_on_estimate"
+    expect outcome(charge(walt, repair, "clean", 400)) == "409 over_estimate"
+    expect charge(walt, repair, "clean", 200).status() == 201
+
+    expect accept(ann, repair, 2).status() == 200
+    expect outcome(charge(walt, repair, "spring", 1)) == "409 not_on_estimate"
+    expect charge(walt, repair, "staff", 90).status() == 201
+    expect outcome(charge(walt, repair, "clean", 201)) == "409 over_estimate"
+  })
+}
+
+test "a declined revision leaves the accepted estimate in force" with scenarios {
+  with_agreed_repair((ann, walt, repair) => {
+    _ = quote(walt, repair, [("staff", 90)])
+    expect decline(ann, repair, 2).status() == 200
+    expect outcome(charge(walt, repair, "staff", 1)) == "409 not_on_estimate"
+    expect charge(walt, repair, "spring", 50).status() == 201
+  })
+}
+
+test "a revision has to cover the work that's already on the bill" with scenarios {
+  with_agreed_repair((_, walt, repair) => {
+    _ = charge(walt, repair, "clean", 150)
+    expect outcome(quote(walt, repair, [("spring", 900)])) == "409 bill_not_covered"
+    expect outcome(quote(walt, repair, [("clean", 149), ("spring", 900)])) == "409 bill_not_covered"
+    expect quote(walt, repair, [("clean", 150)]).status() == 201
+  })
+}
+
+test "a revision can't be accepted once work has outrun it" with scenarios {
+  with_agreed_repair((ann, walt, repair) => {
+    _ = quote(walt, repair, [("clean", 200)])
+    expect charge(walt, repair, "spring", 50).status() == 201
+    expect outcome(accept(ann, repair, 2)) == "409 bill_not_covered"
+    expect ann.get(repair).text_at("estimates.1.status") == "outdated"
+    expect decline(ann, repair, 2).status() == 200
+  })
+}
+
+test "charges that race with each other and with a cheaper revision stay within it" with scenarios {
+  with_agreed_repair((ann, walt, repair) => {
+    _ = quote(walt, repair, [("clean", 100)])
+    (answer, charges) = simulate(
+      only: [],
+      () => tasks.all(
+        () => outcome(accept(ann, repair, 2)),
+        () => tasks.map_index(3, _ => charge(walt, repair, "clean", 100).status()),
+      ),
+    )
+
+    bill = ann.get(repair).int_at("bill_cents")
+    expect (answer, bill) is ("200", 100) | ("409 bill_not_covered", 200)
+    expect bill == 100 * charges.count(status => status == 201)
+  })
+}
