@@ -4,7 +4,9 @@ import server/access_test { Customer }
 import server/request_search
 import server/scenarios { anonymous }
 import server/two_worlds
-import ./shop { accept, charge, decline, log_in, manager, open_repair, quote, sign_up, with_server }
+import ./shop {
+  accept, charge, decline, log_in, manager, open_repair, quote, sign_up, void, with_server,
+}
 
 fn set_up_customer(name: Str) -> Customer {
   password = "{name} password"
@@ -17,6 +19,8 @@ fn set_up_customer(name: Str) -> Customer {
   _ = decline(owner, repair, 1)
   _ = quote(meg, repair, [("{name} clean", 2)])
   _ = accept(owner, repair, 2)
+  _ = charge(meg, repair, "{name} clean", 1)
+  _ = void(meg, repair, 1)
   _ = charge(meg, repair, "{name} clean", 1)
   Customer {
     people: [owner],

@@ -56,6 +56,10 @@ pub fn charge(watchmaker: TestClient, repair: Str, item: Str, cents: Int) -> Rep
   )
 }
 
+pub fn void(watchmaker: TestClient, repair: Str, number: Int) -> Reply {
+  watchmaker.post("{repair}/work/{number}/void", `{"explanation":"Entered twice."}`)
+}
+
 // A reply's status, and its error code if it has one, as in "409 closed".
 pub fn outcome(reply: Reply) -> Text {
   if reply.status() < 400 {

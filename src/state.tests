@@ -1,6 +1,6 @@
 // These tests break each rule in `State.rules` on purpose. The routes never do, so nothing else
 // would notice if a rule were weakened or removed.
-import ./record/samples { answered, charged, quoted, repair_of }
+import ./record/samples { answered, by, charged, quoted, repair_of }
 
 // Returns whether the rules let `user` replace a stored repair. Walt is the only watchmaker.
 fn is_allowed(user: Str, was: Repair?, now: Repair?) -> Bool {
@@ -49,4 +49,14 @@ test "only a watchmaker records work, and it's never rewritten" {
   expect not is_allowed("ann", answered(:accepted), charged(1))
   expect not is_allowed("walt", charged(1), charged(2))
   expect not is_allowed("walt", charged(1), answered(:accepted))
+}
+
+test "only a watchmaker voids work, and for good" {
+  var voided = charged(1), cheaper = charged(0)
+  voided.void_work(0, "A slip.", by("walt"))
+  cheaper.void_work(0, "A slip.", by("walt"))
+  expect is_allowed("walt", charged(1), voided)
+  expect not is_allowed("ann", charged(1), voided)
+  expect not is_allowed("walt", voided, charged(1))
+  expect not is_allowed("walt", charged(1), cheaper)
 }

@@ -1,6 +1,7 @@
 // Compares a repair before and after a change, for the store's rules. These don't call the methods
 // that make the changes, so that one slip can't be in both.
 import ./repair { Repair }
+import ./work { Work }
 
 // Returns whether everything that was on the record still is.
 pub fn is_kept(was: Repair, now: Repair) -> Bool {
@@ -21,7 +22,9 @@ fn keeps_estimates(was: Repair, now: Repair) -> Bool {
 }
 
 fn keeps_work(was: Repair, now: Repair) -> Bool {
-  was.work.size <= now.work.size and every at in 0..was.work.size { now.work[at] == was.work[at] }
+  was.work.size <= now.work.size and every at in 0..was.work.size {
+    now.work[at] == was.work[at] or (Work { ..now.work[at], voided: none }) == was.work[at]
+  }
 }
 
 // Returns whether nothing was decided that's the owner's to decide.

@@ -11,4 +11,5 @@ pub table Refusal      | status: u16 | message: Literal {
   not_on_estimate      | 409         | "That item isn't on the latest accepted estimate."
   over_estimate        | 409         | "That would push the bill past the latest accepted estimate."
   over_item_price      | 409         | "That would charge more for the item than its agreed price."
+  already_voided       | 409         | "That work has been taken off the bill."
 }

@@ -3,8 +3,8 @@ import server/store
 import ./estimate { Answer, Cents, Decision, Estimate, Lines }
 import ./refusal { Refusal }
 import ./stamp { Person, Stamp }
-import ./words { Label, Note }
-import ./work { Work, WorkLog }
+import ./words { Explanation, Label, Note }
+import ./work { Voiding, Work, WorkLog }
 
 const max_estimates = 50
 
@@ -38,17 +38,23 @@ pub type Repair {
   // spell out their own sums, so that a slip in the code's can't hide in them too.
   claim if @agreed_at is none { @work.size == 0 }
   claim if @agreed_at is some(at) {
-    every entry in @work { @estimates[at].lines.any(line => line.item == entry.item) }
+    every entry in @work {
+      entry.voided is not none or @estimates[at].lines.any(line => line.item == entry.item)
+    }
   }
 
   claim if @agreed_at is some(at) {
-    @work.sum(entry => entry.charge_cents) <= @estimates[at].lines.sum(line => line.price_cents)
+    @work.sum(entry => if entry.voided is none { entry.charge_cents } else { 0 })
+      <= @estimates[at].lines.sum(line => line.price_cents)
   }
 
   claim if @agreed_at is some(at) {
     every line in @estimates[at].lines {
-      @work.sum(entry => if entry.item == line.item { entry.charge_cents } else { 0 })
-        <= line.price_cents
+      @work.sum(entry => if entry.voided is none and entry.item == line.item {
+        entry.charge_cents
+      } else {
+        0
+      }) <= line.price_cents
     }
   }
 
@@ -59,15 +65,15 @@ pub fn Repair.new(take owner: Person, take watch: Label, take opened: Stamp) -> 
   Repair { owner, watch, opened }
 }
 
-pub fn Repair.bill(self) -> Int { @work.sum(entry => entry.charge_cents) }
+pub fn Repair.bill(self) -> Int { @work.sum(entry => entry.billed()) }
 
 fn Repair.billed_for(self, item: Str) -> Int {
-  @work.sum(entry => if entry.item == item { entry.charge_cents } else { 0 })
+  @work.sum(entry => if entry.item == item { entry.billed() } else { 0 })
 }
 
 // Returns whether the bill so far would be allowed under this estimate.
 pub fn Repair.is_covered_by(self, estimate: Estimate) -> Bool {
-  @work.all(entry => estimate.lists(entry.item))
+  @work.all(entry => entry.voided is not none or estimate.lists(entry.item))
     and @bill() <= estimate.total()
     and estimate.lines.all(line => @billed_for(line.item) <= line.price_cents)
 }
@@ -112,4 +118,10 @@ pub fn Repair.record_work(
   }
 
   @work.push(Work { item, charge_cents, note, recorded })
+}
+
+pub fn Repair.void_work(edit self, at: Int, take explanation: Explanation, take recorded: Stamp) {
+  entry = @work.get(at) else fail Refusal.not_found
+  if entry.voided is not none { fail Refusal.already_voided }
+  @work[at].voided = Voiding { explanation, recorded }
 }

@@ -9,10 +9,19 @@ pub type Label = Text
 // Anything more that someone wants to say. It may be empty.
 pub type Note = Text where it.size <= 1_000, "must have at most 1,000 bytes"
 
+// A reason that the owner is owed.
+pub type Explanation = Text
+  where it.size <= 1_000, "must have at most 1,000 bytes",
+    is_readable(it), "must have a letter or a digit"
+
+// Unicode counts the Hangul fillers as letters, but they show as blanks.
+const blank_letters: List<Char> = ['\u{115f}', '\u{1160}', '\u{3164}', '\u{ffa0}']
+
 // Spaces, punctuation and invisible characters alone tell a reader nothing.
 pub fn is_readable(text: Str) -> Bool {
-  text.char_list().any(char => char.is_digit() or unicode.is_letter(char))
+  text.char_list()
+    .any(char => char.is_digit() or (unicode.is_letter(char) and not blank_letters.has(char)))
 }
 
 expect is_readable("Omega") and is_readable("321") and is_readable("竜頭")
-expect not is_readable(each("", " \t\n", "-", "\u{a0}", "\u{200b}"))
+expect not is_readable(each("", " \t\n", "-", "\u{a0}", "\u{200b}", "\u{3164}"))

@@ -1,10 +1,23 @@
 // The work that was done, which makes up the bill.
 import ./estimate { Cents }
 import ./stamp { Stamp }
-import ./words { Label, Note }
+import ./words { Explanation, Label, Note }
 
 // A task that was done or a part that was fitted. One item may be charged in several entries.
-pub data Work { item: Label, charge_cents: Cents, note: Note, recorded: Stamp }
+pub data Work {
+  item: Label,
+  charge_cents: Cents,
+  note: Note,
+  recorded: Stamp,
+  voided: Voiding? = none,
+}
+
+// Work that was entered by mistake, or is waived, comes off the bill but stays on the record.
+pub data Voiding { explanation: Explanation, recorded: Stamp }
+
+pub fn Work.billed(self) -> Cents {
+  if @voided is none { @charge_cents } else { 0 }
+}
 
 pub const max_entries = 500
 

@@ -3,12 +3,13 @@ import json { Json }
 import server/http { Created, Reply, Request, Response, Staff }
 import server/verbs { Verbs }
 import ../record/estimate { Cents }
-import ../record/words { Label, Note }
-import ./changes { change_repair }
+import ../record/words { Explanation, Label, Note }
+import ./changes { Number, change_repair }
 import ./views
 
 pub fn add_routes(edit router: http.Router<Text>) {
   router.write("POST /repairs/:id/work", record_work)
+  router.write("POST /repairs/:id/work/:number/void", void_work)
 }
 
 data NewWork is Json { item: Label, charge_cents: Cents, note: Note = "" }
@@ -17,5 +18,20 @@ fn record_work(caller: Staff<Text>, request: Request, id: Str, new: NewWork) -> 
   change_repair(caller, request, id, (repair, stamp) => {
     repair.record_work(new.item, new.charge_cents, new.note, stamp)
     Created(views.of_work(repair, repair.work.size - 1)).respond()
+  })
+}
+
+data Reason is Json { explanation: Explanation }
+
+fn void_work(
+  caller: Staff<Text>,
+  request: Request,
+  id: Str,
+  number: Number,
+  reason: Reason,
+) -> Response {
+  change_repair(caller, request, id, (repair, stamp) => {
+    repair.void_work(number - 1, reason.explanation, stamp)
+    http.json_of(200, views.of_work(repair, number - 1))
   })
 }

@@ -1,6 +1,8 @@
 import tasks
 import server/scenarios { TestClient }
-import ../shop { accept, charge, decline, hire, open_repair, outcome, quote, sign_up, with_server }
+import ../shop {
+  accept, charge, decline, hire, open_repair, outcome, quote, sign_up, void, with_server,
+}
 
 // Ann has accepted a cleaning for 200 and a spring for 50.
 fn with_agreed_repair(scene: fn(TestClient, TestClient, Str)) {
@@ -99,5 +101,24 @@ test "charges that race with each other and with a cheaper revision stay within 
     bill = ann.get(repair).int_at("bill_cents")
     expect (answer, bill) is ("200", 100) | ("409 bill_not_covered", 200)
     expect bill == 100 * charges.count(status => status == 201)
+  })
+}
+
+test "voided work comes off the bill, and stays on the record" with scenarios {
+  with_agreed_repair((ann, walt, repair) => {
+    _ = charge(walt, repair, "clean", 200)
+    _ = charge(walt, repair, "spring", 50)
+    expect void(ann, repair, 1).status() == 403 and void(walt, repair, 3).status() == 404
+    expect walt.post("{repair}/work/1/void", `{"explanation":""}`).status() == 400
+    expect void(walt, repair, 1).status() == 200
+    expect outcome(void(walt, repair, 1)) == "409 already_voided"
+
+    seen = ann.get(repair)
+    expect seen.int_at("bill_cents") == 50 and seen.int_at("work.0.charge_cents") == 200
+    expect seen.text_at("work.0.voided.explanation") == "Entered twice."
+
+    // A revision may now leave it out, and until one does, it may be charged again.
+    expect quote(walt, repair, [("spring", 50)]).status() == 201
+    expect charge(walt, repair, "clean", 200).status() == 201
   })
 }

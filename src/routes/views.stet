@@ -80,7 +80,10 @@ pub data WorkView is Json {
   charge_cents: Int,
   note: Text,
   recorded: StampView,
+  voided: VoidingView?,
 }
+
+pub data VoidingView is Json { explanation: Text, recorded: StampView }
 
 pub fn of_work(repair: Repair, at: Int) -> WorkView {
   entry = repair.work[at]
@@ -90,5 +93,8 @@ pub fn of_work(repair: Repair, at: Int) -> WorkView {
     charge_cents: entry.charge_cents,
     note: entry.note,
     recorded: of_stamp(entry.recorded),
+    voided: entry.voided.map(voiding => {
+      VoidingView { explanation: voiding.explanation, recorded: of_stamp(voiding.recorded) }
+    }),
   }
 }
