@@ -17,6 +17,7 @@ import ./roles
 import ./routes/accounts
 import ./routes/bill
 import ./routes/estimates
+import ./routes/parts
 import ./routes/repairs
 import ./routes/staff
 import ./state { database }
@@ -31,6 +32,7 @@ fn add_routes(edit router: http.Router<Text>) {
   repairs.add_routes(edit router)
   estimates.add_routes(edit router)
   bill.add_routes(edit router)
+  parts.add_routes(edit router)
   router.health("/healthz", () => true)
 }
 

@@ -4,9 +4,7 @@ import server/access_test { Customer }
 import server/request_search
 import server/scenarios { anonymous }
 import server/two_worlds
-import ./shop {
-  accept, charge, decline, log_in, manager, open_repair, quote, sign_up, void, with_server,
-}
+import ./shop { log_in, manager, sign_up, with_server }
 
 fn set_up_customer(name: Str) -> Customer {
   password = "{name} password"
@@ -14,14 +12,17 @@ fn set_up_customer(name: Str) -> Customer {
   expect sign_up(name).post("/password", renewal).status() == 200
 
   (owner, spare, meg) = (log_in(name), log_in(name), manager())
-  repair = open_repair(meg, name)
-  _ = quote(meg, repair, [("{name} clean", 3)])
-  _ = decline(owner, repair, 1)
-  _ = quote(meg, repair, [("{name} clean", 2)])
-  _ = accept(owner, repair, 2)
-  _ = charge(meg, repair, "{name} clean", 1)
-  _ = void(meg, repair, 1)
-  _ = charge(meg, repair, "{name} clean", 1)
+  repair = shop.open_repair(meg, name)
+  _ = shop.quote(meg, repair, [("{name} clean", 3)])
+  _ = shop.decline(owner, repair, 1)
+  _ = shop.quote(meg, repair, [("{name} clean", 2)])
+  _ = shop.accept(owner, repair, 2)
+  _ = shop.charge(meg, repair, "{name} clean", 1)
+  _ = shop.void(meg, repair, 1)
+  _ = shop.charge(meg, repair, "{name} clean", 1)
+  for part in ["crown", "dial", "hand"] { _ = shop.remove(meg, repair, "{name} {part}") }
+  _ = shop.give_back(meg, repair, 1)
+  _ = shop.write_off(meg, repair, 2, "{name} rust")
   Customer {
     people: [owner],
     staff: [meg],
@@ -30,6 +31,7 @@ fn set_up_customer(name: Str) -> Customer {
       "/watchmakers/*",
       "POST /repairs/:id/estimates",
       "/repairs/:id/work/*",
+      "POST /repairs/:id/parts/*",
     ],
     leavers: [(spare, spare.new_request("POST", "/logout", ""))],
   }

@@ -60,6 +60,21 @@ pub fn void(watchmaker: TestClient, repair: Str, number: Int) -> Reply {
   watchmaker.post("{repair}/work/{number}/void", `{"explanation":"Entered twice."}`)
 }
 
+pub fn remove(watchmaker: TestClient, repair: Str, part: Str) -> Reply {
+  watchmaker.post("{repair}/parts", json.object().put("description", part).finish())
+}
+
+pub fn give_back(watchmaker: TestClient, repair: Str, number: Int) -> Reply {
+  watchmaker.post("{repair}/parts/{number}/return", "")
+}
+
+pub fn write_off(watchmaker: TestClient, repair: Str, number: Int, why: Str) -> Reply {
+  watchmaker.post(
+    "{repair}/parts/{number}/write-off",
+    json.object().put("explanation", why).finish(),
+  )
+}
+
 // A reply's status, and its error code if it has one, as in "409 closed".
 pub fn outcome(reply: Reply) -> Text {
   if reply.status() < 400 {

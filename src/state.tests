@@ -1,6 +1,6 @@
 // These tests break each rule in `State.rules` on purpose. The routes never do, so nothing else
 // would notice if a rule were weakened or removed.
-import ./record/samples { answered, by, charged, quoted, repair_of }
+import ./record/samples { answered, by, charged, quoted, repair_of, settled, with_part_out }
 
 // Returns whether the rules let `user` replace a stored repair. Walt is the only watchmaker.
 fn is_allowed(user: Str, was: Repair?, now: Repair?) -> Bool {
@@ -59,4 +59,14 @@ test "only a watchmaker voids work, and for good" {
   expect not is_allowed("ann", charged(1), voided)
   expect not is_allowed("walt", voided, charged(1))
   expect not is_allowed("walt", charged(1), cheaper)
+}
+
+test "only a watchmaker accounts for a part, and that's never rewritten" {
+  expect is_allowed("walt", repair_of("ann"), with_part_out())
+  expect is_allowed("walt", with_part_out(), settled(:returned))
+  expect not is_allowed("ann", repair_of("ann"), with_part_out())
+  expect not is_allowed("ann", with_part_out(), settled(:returned))
+  expect not is_allowed("walt", with_part_out(), repair_of("ann"))
+  expect not is_allowed("walt", with_part_out("crown"), with_part_out("screw"))
+  expect not is_allowed("walt", settled(:written_off("Lost.")), settled(:returned))
 }

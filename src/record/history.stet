@@ -10,6 +10,7 @@ pub fn is_kept(was: Repair, now: Repair) -> Bool {
     and now.opened == was.opened
     and keeps_estimates(was, now)
     and keeps_work(was, now)
+    and keeps_parts(was, now)
 }
 
 fn keeps_estimates(was: Repair, now: Repair) -> Bool {
@@ -27,6 +28,14 @@ fn keeps_work(was: Repair, now: Repair) -> Bool {
   }
 }
 
+fn keeps_parts(was: Repair, now: Repair) -> Bool {
+  was.parts.size <= now.parts.size and every at in 0..was.parts.size {
+    now.parts[at].description == was.parts[at].description
+      and now.parts[at].removed == was.parts[at].removed
+      and (was.parts[at].settled is none or now.parts[at] == was.parts[at])
+  }
+}
+
 // Returns whether nothing was decided that's the owner's to decide.
 pub fn has_same_decisions(was: Repair, now: Repair) -> Bool {
   every at in 0..now.estimates.size { now.estimates[at].answer == was.estimates.get(at)?.answer }
@@ -34,5 +43,5 @@ pub fn has_same_decisions(was: Repair, now: Repair) -> Bool {
 
 // Returns whether nothing was recorded that's the shop's to record.
 pub fn has_same_entries(was: Repair, now: Repair) -> Bool {
-  now.estimates.size == was.estimates.size and now.work == was.work
+  now.estimates.size == was.estimates.size and now.work == was.work and now.parts == was.parts
 }

@@ -1,12 +1,14 @@
 // The record of one watch's repair. Only the methods here can change it.
 import server/store
 import ./estimate { Answer, Cents, Decision, Estimate, Lines }
+import ./part { Fate, Part, Settlement }
 import ./refusal { Refusal }
 import ./stamp { Person, Stamp }
 import ./words { Explanation, Label, Note }
 import ./work { Voiding, Work, WorkLog }
 
 const max_estimates = 50
+const max_parts = 500
 
 pub type Repair {
   pub readonly owner: Person,
@@ -15,6 +17,7 @@ pub type Repair {
   pub readonly estimates: List<Estimate> = [],  // oldest first
   pub readonly agreed_at: Int? = none,
   pub readonly work: WorkLog = [],
+  pub readonly parts: List<Part> = [],
 }
   // Nobody but the owner has answered an estimate.
   claim every estimate in @estimates {
@@ -124,4 +127,16 @@ pub fn Repair.void_work(edit self, at: Int, take explanation: Explanation, take 
   entry = @work.get(at) else fail Refusal.not_found
   if entry.voided is not none { fail Refusal.already_voided }
   @work[at].voided = Voiding { explanation, recorded }
+}
+
+// This needs no estimate: a part that's out of the watch has to be on the record, whyever it's out.
+pub fn Repair.record_removal(edit self, take description: Label, take removed: Stamp) {
+  if @parts.size >= max_parts { fail Refusal.record_full }
+  @parts.push(Part { description, removed })
+}
+
+pub fn Repair.settle_part(edit self, at: Int, take fate: Fate, take recorded: Stamp) {
+  part = @parts.get(at) else fail Refusal.not_found
+  if part.settled is not none { fail Refusal.already_settled }
+  @parts[at].settled = Settlement { fate, recorded }
 }

@@ -2,6 +2,8 @@
 import ./estimate { Line }
 import ./repair { Repair }
 import ./stamp { Person, Stamp }
+import ./words
+import ./part
 
 pub fn by(name: Str) -> Stamp { Stamp { by: Person { id: name, name }, at: Moment.epoch() } }
 
@@ -24,5 +26,17 @@ pub fn answered(decision: estimate.Decision) -> Repair {
 pub fn charged(cents: estimate.Cents) -> Repair {
   var repair = answered(:accepted)
   repair.record_work("clean", cents, "", by("walt"))
+  repair
+}
+
+pub fn with_part_out(description: words.Label = "crown") -> Repair {
+  var repair = repair_of("ann")
+  repair.record_removal(description, by("walt"))
+  repair
+}
+
+pub fn settled(fate: part.Fate) -> Repair {
+  var repair = with_part_out()
+  repair.settle_part(0, fate, by("walt"))
   repair
 }

@@ -3,8 +3,8 @@ import json { Json }
 import server/http { Created, Reply, Request, Response, Staff }
 import server/verbs { Verbs }
 import ../record/estimate { Cents }
-import ../record/words { Explanation, Label, Note }
-import ./changes { Number, change_repair }
+import ../record/words { Label, Note }
+import ./changes { Number, Reason, change_repair }
 import ./views
 
 pub fn add_routes(edit router: http.Router<Text>) {
@@ -20,8 +20,6 @@ fn record_work(caller: Staff<Text>, request: Request, id: Str, new: NewWork) -> 
     Created(views.of_work(repair, repair.work.size - 1)).respond()
   })
 }
-
-data Reason is Json { explanation: Explanation }
 
 fn void_work(
   caller: Staff<Text>,

@@ -1,5 +1,6 @@
 // The one path by which a route changes a repair.
 import error
+import json { Json }
 import server/http { Request, Response }
 import server/private_rows { Private }
 import server/saved_state
@@ -7,10 +8,14 @@ import ../access
 import ../record/refusal { Refusal }
 import ../record/repair { Repair }
 import ../record/stamp { Stamp }
+import ../record/words { Explanation }
 import ../state { database }
 
 // Clients count a repair's entries from 1, and the record counts them from 0.
 pub type Number = Int where it >= 1
+
+// The body of a change that has to be explained to the owner.
+pub data Reason is Json { explanation: Explanation }
 
 // Finds the repair, runs `change` on it with the caller's stamp, and saves it. That's one
 // transaction, so whatever `change` checks is still true when it's saved.

@@ -32,6 +32,7 @@ pub data RepairView is Json {
   agreed_estimate: Int?,
   estimates: List<EstimateView>,
   work: List<WorkView>,
+  parts: List<PartView>,
 }
 
 pub fn of_repair(id: Str, repair: Repair) -> RepairView {
@@ -40,6 +41,7 @@ pub fn of_repair(id: Str, repair: Repair) -> RepairView {
     agreed_estimate: repair.agreed_at.map(at => at + 1),
     estimates: List.filled_by(repair.estimates.size, at => of_estimate(repair, at)),
     work: List.filled_by(repair.work.size, at => of_work(repair, at)),
+    parts: List.filled_by(repair.parts.size, at => of_part(repair, at)),
   }
 }
 
@@ -96,5 +98,34 @@ pub fn of_work(repair: Repair, at: Int) -> WorkView {
     voided: entry.voided.map(voiding => {
       VoidingView { explanation: voiding.explanation, recorded: of_stamp(voiding.recorded) }
     }),
+  }
+}
+
+pub type PartStatus = held | returned | written_off
+
+pub data PartView is Json {
+  number: Int,
+  description: Text,
+  status: PartStatus,
+  explanation: Text?,
+  removed: StampView,
+  settled: StampView?,
+}
+
+pub fn of_part(repair: Repair, at: Int) -> PartView {
+  claim if repair.parts[at].settled?.fate is some(:written_off(why)) { result.explanation == why }
+
+  part = repair.parts[at]
+  PartView {
+    number: at + 1,
+    description: part.description,
+    status: match part.settled?.fate {
+      none => :held
+      some(:returned) => :returned
+      some(:written_off(_)) => :written_off
+    },
+    explanation: if part.settled?.fate is some(:written_off(why)) { why } else { none },
+    removed: of_stamp(part.removed),
+    settled: part.settled.map(settlement => of_stamp(settlement.recorded)),
   }
 }

@@ -1,0 +1,44 @@
+// The routes that account for the original parts taken out of a watch.
+import json { Json }
+import server/http { Created, Reply, Request, Response, Staff }
+import server/verbs { Verbs }
+import ../record/part { Fate }
+import ../record/words { Label }
+import ./changes { Number, Reason, change_repair }
+import ./views
+
+pub fn add_routes(edit router: http.Router<Text>) {
+  router.write("POST /repairs/:id/parts", record_removal)
+  router.write("POST /repairs/:id/parts/:number/return", return_part)
+  router.write("POST /repairs/:id/parts/:number/write-off", write_off_part)
+}
+
+data NewPart is Json { description: Label }
+
+fn record_removal(caller: Staff<Text>, request: Request, id: Str, new: NewPart) -> Response {
+  change_repair(caller, request, id, (repair, stamp) => {
+    repair.record_removal(new.description, stamp)
+    Created(views.of_part(repair, repair.parts.size - 1)).respond()
+  })
+}
+
+fn return_part(caller: Staff<Text>, request: Request, id: Str, number: Number) -> Response {
+  settle(caller, request, id, number - 1, :returned)
+}
+
+fn write_off_part(
+  caller: Staff<Text>,
+  request: Request,
+  id: Str,
+  number: Number,
+  reason: Reason,
+) -> Response {
+  settle(caller, request, id, number - 1, :written_off(reason.explanation))
+}
+
+fn settle(caller: Staff<Text>, request: Request, id: Str, at: Int, fate: Fate) -> Response {
+  change_repair(caller, request, id, (repair, stamp) => {
+    repair.settle_part(at, fate, stamp)
+    http.json_of(200, views.of_part(repair, at))
+  })
+}
