@@ -20,9 +20,11 @@ fn set_up_customer(name: Str) -> Customer {
   _ = shop.charge(meg, repair, "{name} clean", 1)
   _ = shop.void(meg, repair, 1)
   _ = shop.charge(meg, repair, "{name} clean", 1)
-  for part in ["crown", "dial", "hand"] { _ = shop.remove(meg, repair, "{name} {part}") }
+  for part in ["crown", "dial", "hand", "stem"] { _ = shop.remove(meg, repair, "{name} {part}") }
   _ = shop.give_back(meg, repair, 1)
   _ = shop.write_off(meg, repair, 2, "{name} rust")
+  _ = shop.consent(owner, repair, 3, true)
+  _ = shop.keep(meg, repair, 3)
   Customer {
     people: [owner],
     staff: [meg],

@@ -75,6 +75,17 @@ pub fn write_off(watchmaker: TestClient, repair: Str, number: Int, why: Str) -> 
   )
 }
 
+pub fn keep(watchmaker: TestClient, repair: Str, number: Int) -> Reply {
+  watchmaker.post("{repair}/parts/{number}/keep", "")
+}
+
+pub fn consent(client: TestClient, repair: Str, number: Int, may_keep: Bool) -> Reply {
+  client.put(
+    "{repair}/parts/{number}/consent",
+    json.object().put("shop_may_keep", may_keep).finish(),
+  )
+}
+
 // A reply's status, and its error code if it has one, as in "409 closed".
 pub fn outcome(reply: Reply) -> Text {
   if reply.status() < 400 {

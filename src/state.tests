@@ -70,3 +70,13 @@ test "only a watchmaker accounts for a part, and that's never rewritten" {
   expect not is_allowed("walt", with_part_out("crown"), with_part_out("screw"))
   expect not is_allowed("walt", settled(:written_off("Lost.")), settled(:returned))
 }
+
+test "only the owner gives or withdraws consent" {
+  var consented = with_part_out(), withdrawn = with_part_out()
+  consented.set_consent(0, true, by("ann"))
+  withdrawn.set_consent(0, false, by("ann"))
+  expect is_allowed("ann", with_part_out(), consented) and is_allowed("ann", consented, withdrawn)
+  expect not is_allowed("walt", with_part_out(), consented)
+  expect not is_allowed("walt", repair_of("ann"), consented)
+  expect not is_allowed("walt", withdrawn, consented)
+}

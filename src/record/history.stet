@@ -38,10 +38,14 @@ fn keeps_parts(was: Repair, now: Repair) -> Bool {
 
 // Returns whether nothing was decided that's the owner's to decide.
 pub fn has_same_decisions(was: Repair, now: Repair) -> Bool {
-  every at in 0..now.estimates.size { now.estimates[at].answer == was.estimates.get(at)?.answer }
+  (every at in 0..now.estimates.size { now.estimates[at].answer == was.estimates.get(at)?.answer })
+    and every at in 0..now.parts.size { now.parts[at].consent == was.parts.get(at)?.consent }
 }
 
 // Returns whether nothing was recorded that's the shop's to record.
 pub fn has_same_entries(was: Repair, now: Repair) -> Bool {
-  now.estimates.size == was.estimates.size and now.work == was.work and now.parts == was.parts
+  now.estimates.size == was.estimates.size
+    and now.work == was.work
+    and now.parts.size == was.parts.size
+    and every at in 0..was.parts.size { now.parts[at].settled == was.parts[at].settled }
 }

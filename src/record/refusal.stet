@@ -13,4 +13,5 @@ pub table Refusal      | status: u16 | message: Literal {
   over_item_price      | 409         | "That would charge more for the item than its agreed price."
   already_voided       | 409         | "That work has been taken off the bill."
   already_settled      | 409         | "That part has been accounted for."
+  no_consent           | 409         | "The owner hasn't consented to the shop keeping that part."
 }

@@ -1,7 +1,7 @@
 // The record of one watch's repair. Only the methods here can change it.
 import server/store
 import ./estimate { Answer, Cents, Decision, Estimate, Lines }
-import ./part { Fate, Part, Settlement }
+import ./part { Consent, Fate, Part, Settlement }
 import ./refusal { Refusal }
 import ./stamp { Person, Stamp }
 import ./words { Explanation, Label, Note }
@@ -58,6 +58,17 @@ pub type Repair {
       } else {
         0
       }) <= line.price_cents
+    }
+  }
+
+  // The shop has kept no part without its owner's consent.
+  claim every part in @parts {
+    if part.consent is some(consent) { consent.given.by.id == @owner.id }
+  }
+
+  claim every part in @parts {
+    if part.settled is some(settlement) and settlement.fate is :kept {
+      part.consent is some(consent) and consent.shop_may_keep
     }
   }
 
@@ -135,8 +146,17 @@ pub fn Repair.record_removal(edit self, take description: Label, take removed: S
   @parts.push(Part { description, removed })
 }
 
+// The owner may change their mind until the part is settled.
+pub fn Repair.set_consent(edit self, at: Int, shop_may_keep: Bool, take given: Stamp) {
+  if given.by.id != @owner.id { fail Refusal.not_owner }
+  part = @parts.get(at) else fail Refusal.not_found
+  if part.settled is not none { fail Refusal.already_settled }
+  @parts[at].consent = Consent { shop_may_keep, given }
+}
+
 pub fn Repair.settle_part(edit self, at: Int, take fate: Fate, take recorded: Stamp) {
   part = @parts.get(at) else fail Refusal.not_found
   if part.settled is not none { fail Refusal.already_settled }
+  if fate is :kept and part.consent?.shop_may_keep != true { fail Refusal.no_consent }
   @parts[at].settled = Settlement { fate, recorded }
 }

@@ -1,6 +1,6 @@
 // The routes that account for the original parts taken out of a watch.
 import json { Json }
-import server/http { Created, Reply, Request, Response, Staff }
+import server/http { Created, Reply, Request, Response, SignedIn, Staff }
 import server/verbs { Verbs }
 import ../record/part { Fate }
 import ../record/words { Label }
@@ -11,6 +11,8 @@ pub fn add_routes(edit router: http.Router<Text>) {
   router.write("POST /repairs/:id/parts", record_removal)
   router.write("POST /repairs/:id/parts/:number/return", return_part)
   router.write("POST /repairs/:id/parts/:number/write-off", write_off_part)
+  router.write("POST /repairs/:id/parts/:number/keep", keep_part)
+  router.write("PUT /repairs/:id/parts/:number/consent", set_consent)
 }
 
 data NewPart is Json { description: Label }
@@ -36,9 +38,28 @@ fn write_off_part(
   settle(caller, request, id, number - 1, :written_off(reason.explanation))
 }
 
+fn keep_part(caller: Staff<Text>, request: Request, id: Str, number: Number) -> Response {
+  settle(caller, request, id, number - 1, :kept)
+}
+
 fn settle(caller: Staff<Text>, request: Request, id: Str, at: Int, fate: Fate) -> Response {
   change_repair(caller, request, id, (repair, stamp) => {
     repair.settle_part(at, fate, stamp)
     http.json_of(200, views.of_part(repair, at))
+  })
+}
+
+data NewConsent is Json { shop_may_keep: Bool }
+
+fn set_consent(
+  caller: SignedIn<Text>,
+  request: Request,
+  id: Str,
+  number: Number,
+  new: NewConsent,
+) -> Response {
+  change_repair(caller, request, id, (repair, stamp) => {
+    repair.set_consent(number - 1, new.shop_may_keep, stamp)
+    http.json_of(200, views.of_part(repair, number - 1))
   })
 }

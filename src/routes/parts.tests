@@ -1,5 +1,9 @@
+import tasks
 import server/scenarios { TestClient }
-import ../shop { give_back, hire, open_repair, outcome, remove, sign_up, with_server, write_off }
+import ../shop {
+  consent, give_back, hire, keep, manager, open_repair, outcome, remove, sign_up, with_server,
+  write_off,
+}
 
 // Walt has taken the crown out of Ann's watch.
 fn with_removed_part(scene: fn(TestClient, TestClient, Str)) {
@@ -35,5 +39,39 @@ test "a write-off needs an explanation, which the owner reads" with scenarios {
     expect outcome(write_off(walt, repair, 1, "Another story.")) == "409 already_settled"
     expect ann.get(repair).text_at("parts.0.status") == "written_off"
     expect ann.get(repair).text_at("parts.0.explanation") == "It crumbled with rust."
+  })
+}
+
+test "the shop keeps a part only with the owner's own consent to that part" with scenarios {
+  with_removed_part((ann, walt, repair) => {
+    expect outcome(consent(walt, repair, 1, true)) == "403 not_owner"
+    expect outcome(consent(manager(), repair, 1, true)) == "403 not_owner"
+    expect outcome(consent(sign_up("bo"), repair, 1, true)) == "404 not_found"
+    expect ann.put("{repair}/parts/1/consent", `{}`).status() == 400
+    expect outcome(keep(walt, repair, 1)) == "409 no_consent"
+
+    // Consent can't be given ahead of a removal, and doesn't carry over to the next part.
+    expect consent(ann, repair, 2, true).status() == 404
+    expect consent(ann, repair, 1, true).text_at("consent.given.by") == "ann"
+    _ = remove(walt, repair, "crown")
+    expect outcome(keep(walt, repair, 2)) == "409 no_consent"
+
+    expect keep(ann, repair, 1).status() == 403
+    expect keep(walt, repair, 1).text_at("status") == "kept"
+  })
+}
+
+test "the owner can withdraw consent until the shop has kept the part" with scenarios {
+  with_removed_part((ann, walt, repair) => {
+    _ = consent(ann, repair, 1, true)
+    expect consent(ann, repair, 1, false).status() == 200
+    expect outcome(keep(walt, repair, 1)) == "409 no_consent"
+
+    _ = consent(ann, repair, 1, true)
+    outcomes = simulate(only: [], () => {
+      tasks.all(() => outcome(consent(ann, repair, 1, false)), () => outcome(keep(walt, repair, 1)))
+    })
+
+    expect outcomes is ("200", "409 no_consent") | ("409 already_settled", "200")
   })
 }

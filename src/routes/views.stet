@@ -101,7 +101,7 @@ pub fn of_work(repair: Repair, at: Int) -> WorkView {
   }
 }
 
-pub type PartStatus = held | returned | written_off
+pub type PartStatus = held | returned | kept | written_off
 
 pub data PartView is Json {
   number: Int,
@@ -109,8 +109,11 @@ pub data PartView is Json {
   status: PartStatus,
   explanation: Text?,
   removed: StampView,
+  consent: ConsentView?,
   settled: StampView?,
 }
+
+pub data ConsentView is Json { shop_may_keep: Bool, given: StampView }
 
 pub fn of_part(repair: Repair, at: Int) -> PartView {
   claim if repair.parts[at].settled?.fate is some(:written_off(why)) { result.explanation == why }
@@ -122,10 +125,14 @@ pub fn of_part(repair: Repair, at: Int) -> PartView {
     status: match part.settled?.fate {
       none => :held
       some(:returned) => :returned
+      some(:kept) => :kept
       some(:written_off(_)) => :written_off
     },
     explanation: if part.settled?.fate is some(:written_off(why)) { why } else { none },
     removed: of_stamp(part.removed),
+    consent: part.consent.map(consent => {
+      ConsentView { shop_may_keep: consent.shop_may_keep, given: of_stamp(consent.given) }
+    }),
     settled: part.settled.map(settlement => of_stamp(settlement.recorded)),
   }
 }
