@@ -25,11 +25,13 @@ fn set_up_customer(name: Str) -> Customer {
   _ = shop.write_off(meg, repair, 2, "{name} rust")
   _ = shop.consent(owner, repair, 3, true)
   _ = shop.keep(meg, repair, 3)
+  _ = shop.close(meg, shop.open_repair(meg, name))
   Customer {
     people: [owner],
     staff: [meg],
     staff_only: [
       "POST /repairs",
+      "POST /repairs/:id/close",
       "/watchmakers/*",
       "POST /repairs/:id/estimates",
       "/repairs/:id/work/*",

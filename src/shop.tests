@@ -86,6 +86,10 @@ pub fn consent(client: TestClient, repair: Str, number: Int, may_keep: Bool) -> 
   )
 }
 
+pub fn close(watchmaker: TestClient, repair: Str, ending: Str = "completed") -> Reply {
+  watchmaker.post("{repair}/close", json.object().put("outcome", ending).finish())
+}
+
 // A reply's status, and its error code if it has one, as in "409 closed".
 pub fn outcome(reply: Reply) -> Text {
   if reply.status() < 400 {

@@ -1,5 +1,6 @@
 // These tests break each rule in `State.rules` on purpose. The routes never do, so nothing else
 // would notice if a rule were weakened or removed.
+import ./record/repair { Closing }
 import ./record/samples { answered, by, charged, quoted, repair_of, settled, with_part_out }
 
 // Returns whether the rules let `user` replace a stored repair. Walt is the only watchmaker.
@@ -79,4 +80,15 @@ test "only the owner gives or withdraws consent" {
   expect not is_allowed("walt", with_part_out(), consented)
   expect not is_allowed("walt", repair_of("ann"), consented)
   expect not is_allowed("walt", withdrawn, consented)
+}
+
+test "only a watchmaker closes a repair, and then it doesn't change" {
+  closing = Closing { outcome: :completed, note: "", recorded: by("walt") }
+  var closed = repair_of("ann"), closed_with_quote = quoted()
+  closed.close(closing)
+  closed_with_quote.close(closing)
+  expect is_allowed("walt", repair_of("ann"), closed)
+  expect not is_allowed("ann", repair_of("ann"), closed)
+  expect not is_allowed("walt", closed, repair_of("ann"))
+  expect not is_allowed("walt", closed, closed_with_quote)
 }

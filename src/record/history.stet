@@ -5,6 +5,8 @@ import ./work { Work }
 
 // Returns whether everything that was on the record still is.
 pub fn is_kept(was: Repair, now: Repair) -> Bool {
+  if was.closed is not none { return now == was }
+
   now.owner == was.owner
     and now.watch == was.watch
     and now.opened == was.opened
@@ -44,7 +46,8 @@ pub fn has_same_decisions(was: Repair, now: Repair) -> Bool {
 
 // Returns whether nothing was recorded that's the shop's to record.
 pub fn has_same_entries(was: Repair, now: Repair) -> Bool {
-  now.estimates.size == was.estimates.size
+  now.closed == was.closed
+    and now.estimates.size == was.estimates.size
     and now.work == was.work
     and now.parts.size == was.parts.size
     and every at in 0..was.parts.size { now.parts[at].settled == was.parts[at].settled }

@@ -10,6 +10,12 @@ import ./work { Voiding, Work, WorkLog }
 const max_estimates = 50
 const max_parts = 500
 
+// The same rules hold however a repair ends. An owner who can't be reached has consented to
+// nothing.
+pub type Outcome = completed | canceled | abandoned
+
+pub data Closing { outcome: Outcome, note: Note, recorded: Stamp }
+
 pub type Repair {
   pub readonly owner: Person,
   pub readonly watch: Label,
@@ -18,6 +24,7 @@ pub type Repair {
   pub readonly agreed_at: Int? = none,
   pub readonly work: WorkLog = [],
   pub readonly parts: List<Part> = [],
+  pub readonly closed: Closing? = none,
 }
   // Nobody but the owner has answered an estimate.
   claim every estimate in @estimates {
@@ -72,6 +79,11 @@ pub type Repair {
     }
   }
 
+  // A closed repair has every removed part accounted for.
+  claim if @closed is not none {
+    every part in @parts { part.settled is not none }
+  }
+
 pub Repair is store.Row
 pub Repair is Equal
 
@@ -92,8 +104,13 @@ pub fn Repair.is_covered_by(self, estimate: Estimate) -> Bool {
     and estimate.lines.all(line => @billed_for(line.item) <= line.price_cents)
 }
 
+fn Repair.check_open(self) {
+  if @closed is not none { fail Refusal.closed }
+}
+
 // An earlier estimate that's still waiting can no longer be answered.
 pub fn Repair.write_estimate(edit self, take lines: Lines, take note: Note, take written: Stamp) {
+  @check_open()
   if @estimates.size >= max_estimates { fail Refusal.record_full }
   estimate = Estimate { lines, note, written }
   if not @is_covered_by(estimate) { fail Refusal.bill_not_covered }
@@ -103,6 +120,7 @@ pub fn Repair.write_estimate(edit self, take lines: Lines, take note: Note, take
 // The owner names the estimate, so they can't accept a revision that arrived while they were
 // reading the one before.
 pub fn Repair.answer(edit self, at: Int, decision: Decision, take given: Stamp) {
+  @check_open()
   if given.by.id != @owner.id { fail Refusal.not_owner }
   estimate = @estimates.get(at) else fail Refusal.not_found
   if estimate.answer is not none { fail Refusal.already_answered }
@@ -121,6 +139,7 @@ pub fn Repair.record_work(
   take note: Note,
   take recorded: Stamp,
 ) {
+  @check_open()
   if @work.size >= work.max_entries { fail Refusal.record_full }
   agreed = @estimates[@agreed_at else fail Refusal.no_accepted_estimate]
   if not agreed.lists(item) { fail Refusal.not_on_estimate }
@@ -135,6 +154,7 @@ pub fn Repair.record_work(
 }
 
 pub fn Repair.void_work(edit self, at: Int, take explanation: Explanation, take recorded: Stamp) {
+  @check_open()
   entry = @work.get(at) else fail Refusal.not_found
   if entry.voided is not none { fail Refusal.already_voided }
   @work[at].voided = Voiding { explanation, recorded }
@@ -142,12 +162,14 @@ pub fn Repair.void_work(edit self, at: Int, take explanation: Explanation, take 
 
 // This needs no estimate: a part that's out of the watch has to be on the record, whyever it's out.
 pub fn Repair.record_removal(edit self, take description: Label, take removed: Stamp) {
+  @check_open()
   if @parts.size >= max_parts { fail Refusal.record_full }
   @parts.push(Part { description, removed })
 }
 
 // The owner may change their mind until the part is settled.
 pub fn Repair.set_consent(edit self, at: Int, shop_may_keep: Bool, take given: Stamp) {
+  @check_open()
   if given.by.id != @owner.id { fail Refusal.not_owner }
   part = @parts.get(at) else fail Refusal.not_found
   if part.settled is not none { fail Refusal.already_settled }
@@ -155,8 +177,19 @@ pub fn Repair.set_consent(edit self, at: Int, shop_may_keep: Bool, take given: S
 }
 
 pub fn Repair.settle_part(edit self, at: Int, take fate: Fate, take recorded: Stamp) {
+  @check_open()
   part = @parts.get(at) else fail Refusal.not_found
   if part.settled is not none { fail Refusal.already_settled }
   if fate is :kept and part.consent?.shop_may_keep != true { fail Refusal.no_consent }
   @parts[at].settled = Settlement { fate, recorded }
+}
+
+pub fn Repair.close(edit self, take closing: Closing) {
+  // Nothing else, such as an estimate that nobody answers, can hold a repair open.
+  claim succeeds == (old @closed is none and every part in old @parts { part.settled is not none })
+  claim if succeeds { @closed is not none }
+
+  @check_open()
+  if @parts.any(part => part.settled is none) { fail Refusal.parts_outstanding }
+  @closed = closing
 }

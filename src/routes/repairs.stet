@@ -6,16 +6,18 @@ import server/private_rows { Private }
 import server/store
 import server/verbs { Verbs }
 import ../access
-import ../record/repair { Repair }
+import ../record/repair { Closing, Outcome, Repair }
 import ../record/stamp { Person }
-import ../record/words { Label }
+import ../record/words { Label, Note }
 import ../state { database }
+import ./changes { change_repair }
 import ./views
 
 pub fn add_routes(edit router: http.Router<Text>) {
   router.write("POST /repairs", open)
   router.read("GET /repairs", list)
   router.read("GET /repairs/:id", show)
+  router.write("POST /repairs/:id/close", close)
 }
 
 data NewRepair is Json { customer: Text, watch: Label }
@@ -62,5 +64,14 @@ fn page_of<O: store.Order<Text, Private<Repair>, store.InMemory>>(
 fn show(caller: SignedIn<Text>, request: Request, id: Str) -> views.RepairView {
   database.read(request, state => {
     views.of_repair(id, access.find_repair(state, access.viewer_for(caller), id))
+  })
+}
+
+data NewClosing is Json { outcome: Outcome, note: Note = "" }
+
+fn close(caller: Staff<Text>, request: Request, id: Str, new: NewClosing) -> Response {
+  change_repair(caller, request, id, (repair, stamp) => {
+    repair.close(Closing { outcome: new.outcome, note: new.note, recorded: stamp })
+    http.json_of(200, views.summary(id, repair))
   })
 }

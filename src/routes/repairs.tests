@@ -1,5 +1,6 @@
-import server/scenarios { anonymous }
-import ../shop { manager, open_repair, sign_up, with_server }
+import tasks
+import server/scenarios { anonymous, day, move_clock }
+import ../shop { hire, manager, open_repair, outcome, sign_up, with_server }
 
 test "the shop opens a repair for a customer who has an account" with scenarios {
   with_server(() => {
@@ -42,5 +43,79 @@ test "repairs are listed in pages, newest first" with scenarios {
       last = client.get("/repairs?limit=2&from={first.text_at("next")}")
       expect paths[0].ends_with(last.text_at("repairs.0.id")) and last.json_at("next") == "null"
     }
+  })
+}
+
+test "however a repair ends, it closes only once every part is accounted for" with scenarios {
+  ending = each("completed", "canceled", "abandoned")
+  with_server(() => {
+    (ann, walt) = (sign_up("ann"), hire("walt"))
+    repair = open_repair(walt, "ann")
+    for part in ["crown", "dial", "stem"] { _ = shop.remove(walt, repair, part) }
+    _ = shop.give_back(walt, repair, 1)
+    _ = shop.write_off(walt, repair, 3, "It snapped.")
+    expect outcome(shop.close(walt, repair, ending)) == "409 parts_outstanding"
+
+    // Consent alone doesn't say where the part went.
+    _ = shop.consent(ann, repair, 2, true)
+    expect outcome(shop.close(walt, repair, ending)) == "409 parts_outstanding"
+    _ = shop.keep(walt, repair, 2)
+    expect shop.close(ann, repair, ending).status() == 403
+    expect shop.close(walt, repair, ending).status() == 200
+    expect ann.get(repair).text_at("closed.outcome") == ending
+  })
+}
+
+test "a closed repair takes no more changes" with scenarios {
+  with_server(() => {
+    (ann, walt) = (sign_up("ann"), hire("walt"))
+    repair = open_repair(walt, "ann")
+    _ = shop.quote(walt, repair, [("clean", 200)])
+    _ = shop.accept(ann, repair, 1)
+    _ = shop.charge(walt, repair, "clean", 100)
+    _ = shop.quote(walt, repair, [("clean", 300)])
+    expect shop.close(walt, repair).int_at("bill_cents") == 100
+    expect ann.get(repair).text_at("estimates.1.status") == "lapsed"
+
+    replies = [
+      shop.quote(walt, repair, [("clean", 400)]),
+      shop.accept(ann, repair, 2),
+      shop.charge(walt, repair, "clean", 1),
+      shop.void(walt, repair, 1),
+      shop.remove(walt, repair, "crown"),
+      shop.close(walt, repair, "canceled"),
+    ]
+
+    for reply in replies { expect outcome(reply) == "409 closed" }
+  })
+}
+
+test "years of silence from an owner accept nothing and consent to nothing" with scenarios {
+  with_server(() => {
+    _ = sign_up("ann")
+    repair = open_repair(manager(), "ann")
+    _ = shop.quote(manager(), repair, [("clean", 200)])
+    _ = shop.remove(manager(), repair, "crown")
+
+    move_clock(day * 3_000)
+    meg = manager()
+    expect outcome(shop.charge(meg, repair, "clean", 1)) == "409 no_accepted_estimate"
+    expect outcome(shop.keep(meg, repair, 1)) == "409 no_consent"
+    expect outcome(shop.close(meg, repair, "abandoned")) == "409 parts_outstanding"
+  })
+}
+
+test "a part that's removed as the repair closes is never left behind" with scenarios {
+  with_server(() => {
+    (_, walt) = (sign_up("ann"), hire("walt"))
+    repair = open_repair(walt, "ann")
+    outcomes = simulate(only: [], () => {
+      tasks.all(
+        () => outcome(shop.close(walt, repair)),
+        () => outcome(shop.remove(walt, repair, "crown")),
+      )
+    })
+
+    expect outcomes is ("200", "409 closed") | ("409 parts_outstanding", "201")
   })
 }

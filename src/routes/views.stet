@@ -2,7 +2,7 @@
 import format
 import json { Json }
 import ../record/estimate { Line }
-import ../record/repair { Repair }
+import ../record/repair { Outcome, Repair }
 import ../record/stamp { Stamp }
 
 pub data StampView is Json { by: Text, at: Moment }
@@ -15,7 +15,10 @@ pub data Summary is Json {
   watch: Text,
   opened: StampView,
   bill_cents: Int,
+  closed: ClosingView?,
 }
+
+pub data ClosingView is Json { outcome: Outcome, note: Text, recorded: StampView }
 
 pub fn summary(id: Str, repair: Repair) -> Summary {
   Summary {
@@ -24,6 +27,13 @@ pub fn summary(id: Str, repair: Repair) -> Summary {
     watch: repair.watch,
     opened: of_stamp(repair.opened),
     bill_cents: repair.bill(),
+    closed: repair.closed.map(closing => {
+      ClosingView {
+        outcome: closing.outcome,
+        note: closing.note,
+        recorded: of_stamp(closing.recorded),
+      }
+    }),
   }
 }
 
@@ -45,7 +55,7 @@ pub fn of_repair(id: Str, repair: Repair) -> RepairView {
   }
 }
 
-pub type EstimateStatus = awaiting_answer | accepted | declined | superseded | outdated
+pub type EstimateStatus = awaiting_answer | accepted | declined | superseded | outdated | lapsed
 
 pub data EstimateView is Json {
   number: Int,
@@ -65,6 +75,7 @@ pub fn of_estimate(repair: Repair, at: Int) -> EstimateView {
       some(:accepted) => :accepted
       some(:declined) => :declined
       none if at < repair.estimates.size - 1 => :superseded
+      none if repair.closed is not none => :lapsed
       none if not repair.is_covered_by(estimate) => :outdated
       none => :awaiting_answer
     },
