@@ -6,10 +6,13 @@ import ./record/history
 import ./record/repair { Repair }
 import ./roles
 
-pub data RepairIndexes { owner: store.Index<Text> }
+pub data RepairIndexes { owner: store.Index<Text>, status: store.Index<Text> }
 
 pub RepairIndexes is store.Indexes<Text, Private<Repair>> {
-  fn add_keys(edit self, _id: Text, stored: Private<Repair>) { @owner.add(stored.owner) }
+  fn add_keys(edit self, _id: Text, stored: Private<Repair>) {
+    @owner.add(stored.owner)
+    @status.add(stored.read_for_index(@status).status().name)
+  }
 }
 
 // A repair is one row, so each rule about it is checked and saved in one step.

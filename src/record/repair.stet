@@ -91,6 +91,12 @@ pub fn Repair.new(take owner: Person, take watch: Label, take opened: Stamp) -> 
   Repair { owner, watch, opened }
 }
 
+pub type Status = open | closed
+
+pub fn Repair.status(self) -> Status {
+  if @closed is none { :open } else { :closed }
+}
+
 pub fn Repair.bill(self) -> Int { @work.sum(entry => entry.billed()) }
 
 fn Repair.billed_for(self, item: Str) -> Int {

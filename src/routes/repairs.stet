@@ -6,7 +6,7 @@ import server/private_rows { Private }
 import server/store
 import server/verbs { Verbs }
 import ../access
-import ../record/repair { Closing, Outcome, Repair }
+import ../record/repair { Closing, Outcome, Repair, Status }
 import ../record/stamp { Person }
 import ../record/words { Label, Note }
 import ../state { database }
@@ -33,7 +33,7 @@ fn open(caller: Staff<Text>, request: Request, new: NewRepair) -> Response {
 }
 
 type PageSize = Int where 1 <= it <= 200
-data Wanted is http.Query { from: Text = "", limit: PageSize = 50 }
+data Wanted is http.Query { status: Status?, from: Text = "", limit: PageSize = 50 }
 
 data RepairList { repairs: List<views.Summary>, next: Text? }
 RepairList is Json { writes_null = true }
@@ -42,9 +42,12 @@ RepairList is Json { writes_null = true }
 fn list(caller: SignedIn<Text>, request: Request, wanted: Wanted) -> RepairList {
   database.read(request, state => {
     viewer = access.viewer_for(caller)
-    page = match viewer.only_customer() {
-      some(owner) => page_of(state.repairs.all_with_key(it => it.owner, owner), viewer, wanted)
-      none => page_of(state.repairs.all(), viewer, wanted)
+    page = if viewer.only_customer() is some(owner) {
+      page_of(state.repairs.all_with_key(it => it.owner, owner), viewer, wanted)
+    } else if wanted.status is some(status) {
+      page_of(state.repairs.all_with_key(it => it.status, status.name), viewer, wanted)
+    } else {
+      page_of(state.repairs.all(), viewer, wanted)
     }
 
     RepairList { repairs: page.items, next: page.next }
@@ -57,7 +60,9 @@ fn page_of<O: store.Order<Text, Private<Repair>, store.InMemory>>(
   wanted: Wanted,
 ) -> store.Page<views.Summary> {
   rows.reversed().page(wanted.from, wanted.limit, (id, stored) => {
-    views.summary(id, try access.read_repair(viewer, stored))
+    repair = try access.read_repair(viewer, stored)
+    if wanted.status is some(status) and status != repair.status() { return none }
+    views.summary(id, repair)
   })
 }
 

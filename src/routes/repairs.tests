@@ -46,6 +46,23 @@ test "repairs are listed in pages, newest first" with scenarios {
   })
 }
 
+test "a list can be narrowed to the open or the closed repairs" with scenarios {
+  with_server(() => {
+    (meg, ann) = (manager(), sign_up("ann"))
+    (waiting, done) = (open_repair(meg, "ann"), open_repair(meg, "ann"))
+    _ = shop.close(meg, done)
+    for client in [meg, ann] {
+      for (status, path) in [("open", waiting), ("closed", done)] {
+        listed = client.get("/repairs?status={status}")
+        expect listed.int_at("repairs.size") == 1 and path.ends_with(listed.text_at("repairs.0.id"))
+        expect listed.text_at("repairs.0.status") == status
+      }
+    }
+
+    expect sign_up("bo").get("/repairs?status=open").int_at("repairs.size") == 0
+  })
+}
+
 test "however a repair ends, it closes only once every part is accounted for" with scenarios {
   ending = each("completed", "canceled", "abandoned")
   with_server(() => {

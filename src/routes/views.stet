@@ -2,7 +2,7 @@
 import format
 import json { Json }
 import ../record/estimate { Line }
-import ../record/repair { Outcome, Repair }
+import ../record/repair { Outcome, Repair, Status }
 import ../record/stamp { Stamp }
 
 pub data StampView is Json { by: Text, at: Moment }
@@ -13,6 +13,7 @@ pub data Summary is Json {
   id: Text,
   customer: Text,
   watch: Text,
+  status: Status,
   opened: StampView,
   bill_cents: Int,
   closed: ClosingView?,
@@ -25,6 +26,7 @@ pub fn summary(id: Str, repair: Repair) -> Summary {
     id,
     customer: repair.owner.name,
     watch: repair.watch,
+    status: repair.status(),
     opened: of_stamp(repair.opened),
     bill_cents: repair.bill(),
     closed: repair.closed.map(closing => {
