@@ -145,6 +145,11 @@ pub fn Repair.record_work(
   take note: Note,
   take recorded: Stamp,
 ) {
+  // Work that the owner agreed to is never refused, whatever revision is waiting.
+  claim succeeds
+    == (old @closed is none and old @work.size < 500 and allows(old self, old item, charge_cents))
+  claim if succeeds { @bill() == (old self).bill() + charge_cents }
+
   @check_open()
   if @work.size >= work.max_entries { fail Refusal.record_full }
   agreed = @estimates[@agreed_at else fail Refusal.no_accepted_estimate]
@@ -157,6 +162,19 @@ pub fn Repair.record_work(
   }
 
   @work.push(Work { item, charge_cents, note, recorded })
+}
+
+spec fn allows(repair: Repair, item: Str, cents: Int) -> Bool {
+  agreed_at = repair.agreed_at else return false
+  lines = repair.estimates[agreed_at].lines
+  bill = repair.work.sum(entry => if entry.voided is none { entry.charge_cents } else { 0 })
+  for_item = repair.work.sum(entry => {
+    if entry.voided is none and entry.item == item { entry.charge_cents } else { 0 }
+  })
+
+  bill + cents <= lines.sum(line => line.price_cents)
+    and lines.any(line => line.item == item)
+    and lines.all(line => line.item != item or for_item + cents <= line.price_cents)
 }
 
 pub fn Repair.void_work(edit self, at: Int, take explanation: Explanation, take recorded: Stamp) {

@@ -22,6 +22,10 @@ pub data Summary is Json {
 pub data ClosingView is Json { outcome: Outcome, note: Text, recorded: StampView }
 
 pub fn summary(id: Str, repair: Repair) -> Summary {
+  // The bill that's shown is the one that the repair's claims limit.
+  claim result.bill_cents
+    == repair.work.sum(entry => if entry.voided is none { entry.charge_cents } else { 0 })
+
   Summary {
     id,
     customer: repair.owner.name,
@@ -70,6 +74,10 @@ pub data EstimateView is Json {
 }
 
 pub fn of_estimate(repair: Repair, at: Int) -> EstimateView {
+  // The owner is shown the lines that they'd be accepting, and their true total.
+  claim result.number == at + 1 and result.lines == repair.estimates[at].lines
+  claim result.total_cents == repair.estimates[at].lines.sum(line => line.price_cents)
+
   estimate = repair.estimates[at]
   EstimateView {
     number: at + 1,
