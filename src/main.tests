@@ -20,10 +20,14 @@ fn set_up_customer(name: Str) -> Customer {
   _ = shop.charge(meg, repair, "{name} clean", 1)
   _ = shop.void(meg, repair, 1)
   _ = shop.charge(meg, repair, "{name} clean", 1)
-  for part in ["crown", "dial", "hand", "stem"] { _ = shop.remove(meg, repair, "{name} {part}") }
+  _ = shop.quote(meg, repair, [("{name} clean", 4)])
+  for part in ["crown", "dial", "hand", "stem", "bezel"] {
+    _ = shop.remove(meg, repair, "{name} {part}")
+  }
+
   _ = shop.give_back(meg, repair, 1)
   _ = shop.write_off(meg, repair, 2, "{name} rust")
-  _ = shop.consent(owner, repair, 3, true)
+  for number in [3, 4] { _ = shop.consent(owner, repair, number, true) }
   _ = shop.keep(meg, repair, 3)
   _ = shop.close(meg, shop.open_repair(meg, name))
   Customer {
