@@ -1,8 +1,9 @@
 // Tests of the whole server. Each finds the routes by itself, including any that are added.
 import json
+import tasks
 import server/access_test { Customer }
 import server/request_search
-import server/scenarios { anonymous }
+import server/scenarios { Reply, TestClient, anonymous, power_loss, start }
 import server/two_worlds
 import ./shop { log_in, manager, sign_up, with_server }
 
@@ -66,5 +67,44 @@ test "no other customer can tell that Ann has a repair" with scenarios {
       outsiders: [bo, anonymous()],
       () => meg.post("/repairs", `{"customer":"ann","watch":"Omega"}`),
     )
+  })
+}
+
+// Charges for a task, removes a part and accepts a revision, all at once. Each has its own
+// idempotency key.
+fn send_changes(ann: TestClient, meg: TestClient, repair: Str) -> (Reply, Reply, Reply) {
+  tasks.all(
+    () => shop.charge(meg.with_header("idempotency-key", "charge"), repair, "clean", 50),
+    () => shop.remove(meg.with_header("idempotency-key", "remove"), repair, "crown"),
+    () => shop.accept(ann.with_header("idempotency-key", "accept"), repair, 2),
+  )
+}
+
+// This runs many times, with a crash, a power loss, a full disk or a failed sync at each write.
+test "whatever fails, what was acknowledged is kept, and a retry doesn't charge twice"
+    with scenarios {
+  set_time_limit(120s)
+  with_server(() => {
+    (ann, meg) = (sign_up("ann"), manager())
+    repair = shop.open_repair(meg, "ann")
+    _ = shop.quote(meg, repair, [("clean", 200)])
+    _ = shop.accept(ann, repair, 1)
+    _ = shop.quote(meg, repair, [("clean", 300)])
+
+    (charged, removed, accepted) = simulate(() => send_changes(ann, meg, repair))
+    saved = ann.get(repair)
+    if charged.end is :status(201) { expect saved.int_at("bill_cents") == 50 }
+    if removed.end is :status(201) { expect saved.int_at("parts.size") == 1 }
+    if accepted.end is :status(200) { expect saved.int_at("agreed_estimate") == 2 }
+
+    // A client that got no reply can't tell what was saved, so it tries again.
+    retries = send_changes(ann, meg, repair)
+    expect (retries.0.status(), retries.1.status(), retries.2.status()) == (201, 201, 200)
+
+    power_loss()
+    start([])
+    seen = ann.get(repair)
+    expect seen.int_at("bill_cents") == 50 and seen.int_at("parts.size") == 1
+    expect seen.int_at("agreed_estimate") == 2
   })
 }
