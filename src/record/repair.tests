@@ -1,0 +1,15 @@
+import ./samples { answered, by }
+
+test "a repair holds 500 charges and 500 parts, and can still be closed when it's full" {
+  var repair = answered(:accepted)
+  for at in 0..500 {
+    repair.record_work("clean", 0, "", by("walt"))
+    repair.record_removal("screw", by("walt"))
+    repair.settle_part(at, :returned, by("walt"))
+  }
+
+  expect repair.record_work("clean", 0, "", by("walt")) fails :record_full
+  expect repair.record_removal("screw", by("walt")) fails :record_full
+  repair.close(Closing { outcome: :completed, note: "", recorded: by("walt") })
+  expect repair.status() is :closed
+}

@@ -1,0 +1,104 @@
+// Takes one repair from start to end through the built server, on real sockets and files, with the
+// largest request for each route. Its scripts run in an empty folder, with the program's path in
+// PROGRAM, a free port in PORT, and its address in URL.
+import exec
+import json { Json }
+import settings
+import unix
+import web
+
+data Token is Json { token: Text }
+data Opened is Json { id: Text }
+data Line is Json { item: Text, kind: Text = "part", price_cents: Int }
+
+const password = "a long password"
+const top_price = 10_000_000_000
+
+// Starts the server, and waits until it says that it's ready.
+fn start() -> exec.Child {
+  program = settings.program("PROGRAM") else panic("PROGRAM isn't set")
+  options = exec.Start {
+    output: :pipe,
+    error: :inherit,
+    overrides: exec.any_environment(),
+    settings: [
+      exec.EnvVar { name: "MANAGER_NAME", value: "meg" },
+      exec.EnvVar { name: "MANAGER_PASSWORD", value: password },
+    ],
+  }
+
+  :started(server) = exec.start(program, options) else panic("the server didn't start")
+  if Exec.stream(server, :output)?.next() is none { panic("the server didn't start") }
+  server
+}
+
+fn sign_in(route: Url, name: Str) -> web.Client {
+  url = settings.url("URL") else panic("URL isn't set")
+  var client = web.Client { site: web.site(url) }
+  login = json.object().put("name", name).put("password", password).finish()
+  client.auth = web.bearer_from_secret(client.post_json<Token>(route, login).token, url)
+  client
+}
+
+// The items differ only at the end, which makes them the slowest to compare.
+fn longest_label(number: Int) -> Text { "é".repeat(98) + number.zero_pad(4) }
+
+fn longest_note() -> Text { "é".repeat(500) }
+
+fn fill(ann: web.Client, meg: web.Client, id: Str, estimates: Int, entries: Int) {
+  lines = List.filled_by(100, at => Line { item: longest_label(at), price_cents: top_price })
+  estimate = json.object().put("lines", lines).put("note", longest_note()).finish()
+  for number in 1..=estimates {
+    _ = meg.post("/repairs/{id}/estimates", :json(estimate))
+    _ = ann.post("/repairs/{id}/estimates/{number}/accept", :empty)
+  }
+
+  part = json.object().put("description", longest_label(0)).finish()
+  for at in 0..entries {
+    work = json.object()
+      .put("item", longest_label(at % 100))
+      .put("charge_cents", top_price / 5)
+      .put("note", longest_note())
+      .finish()
+    _ = meg.post("/repairs/{id}/work", :json(work))
+    _ = meg.post("/repairs/{id}/parts", :json(part))
+  }
+}
+
+fn finish(ann: web.Client, meg: web.Client, id: Str, entries: Int) {
+  reason = json.object().put("explanation", longest_note()).finish()
+  _ = meg.post("/repairs/{id}/work/1/void", :json(reason))
+  consent = web.Request { method: "PUT", body: :json(`{"shop_may_keep":true}`) }
+  _ = ann.request("/repairs/{id}/parts/1/consent", consent)
+  _ = meg.post("/repairs/{id}/parts/1/keep", :empty)
+  _ = meg.post("/repairs/{id}/parts/2/return", :empty)
+  for number in 3..=entries {
+    _ = meg.post("/repairs/{id}/parts/{number}/write-off", :json(reason))
+  }
+
+  _ = meg.post("/repairs/{id}/close", :json(`{"outcome":"completed"}`))
+}
+
+// `entries` is the number of charges, and of removed parts.
+pub fn run(estimates: Int, entries: Int) {
+  var server = start()
+  (ann, meg) = (sign_in("/join", "ann"), sign_in("/login", "meg"))
+  id = meg.post_json<Opened>("/repairs", `{"customer":"ann","watch":"Grand complication"}`).id
+  fill(ann, meg, id, estimates, entries)
+  finish(ann, meg, id, entries)
+  record = ann.get("/repairs/{id}")
+  if record.json().at("bill_cents").int() != (entries - 1) * top_price / 5 {
+    panic("the bill is wrong")
+  }
+
+  // The record is really on the disk.
+  _ = exec.stop(server, :kill, 0s)
+  server = start()
+  if ann.get("/repairs/{id}").body != record.body { panic("the record changed") }
+
+  // On Windows, :term is a kill.
+  stopped = exec.stop(server, :term, 10s)
+  if stopped is not :exited(0) and Process.system() is not :windows {
+    panic("the server didn't stop cleanly")
+  }
+}
