@@ -44,6 +44,18 @@ pub State is saved_state.Stored {
 
     tx.guard_rule("only a watchmaker opens a repair", opened_by_shop)
 
+    // The rules below are about edits, so without this a repair could arrive already agreed to.
+    starts_blank = repairs.all_changes(before.repairs, (_, was, now) => {
+      (none, some(stored)) = (was, now) else return true
+      stored.read(private_rows.read_as(stored.owner)) is some(added)
+        and added.owner.id == stored.owner
+        and added.estimates.is_empty()
+        and added.parts.is_empty()
+    })
+
+    kept_blank = tx.keeps_rule("a repair starts blank, under its owner's id", starts_blank)
+    proved require kept_blank
+
     only_grows = all_edits(before, after, (was, now) => history.is_kept(was, now))
     kept_history = tx.keeps_rule("the record is never rewritten", only_grows)
     proved require kept_history

@@ -30,6 +30,13 @@ test "only a watchmaker opens a repair" {
   expect not is_allowed("ann", none, repair_of("ann"))
 }
 
+test "a repair can't be opened with the owner's decisions already in it" {
+  var consented = with_part_out()
+  consented.set_consent(0, true, by("ann"))
+  expect not is_allowed("walt", none, answered(:accepted))
+  expect not is_allowed("walt", none, consented)
+}
+
 test "an estimate and its answer are never rewritten" {
   user = each("ann", "walt")
   expect not is_allowed(user, quoted(), repair_of("ann"))
