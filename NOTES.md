@@ -24,3 +24,28 @@
 5. No other customer can see my repairs.
 6. The record is never lost or rewritten: an estimate, my answer to it, a charge and a removed part
    all stay on it, and a closed repair doesn't change.
+
+## Other rules
+- Every watchmaker sees and may work on every repair. Each entry says who made it, and when.
+- A watchmaker may own a repair, and then answers for it as any owner does.
+- Someone else's repair gets 404, as if it didn't exist.
+- A revision is a whole estimate, and replaces the accepted one only when it's accepted. Until then,
+  and if it's declined, work goes on under the accepted one.
+- Only the newest estimate can be answered, and an answer is final. An unanswered one shows as
+  `awaiting_answer`, `superseded` (by a newer one), `outdated` (it no longer covers the bill, and
+  can only be declined) or `lapsed` (the repair closed).
+- Work names its item by the estimate's exact words, so an estimate can't list an item twice. An item
+  may be charged in several entries, for less than its price, or not at all.
+- Voiding takes a charge off the bill for good. It needs an explanation, and stays on the record.
+- A removed part can be recorded without an accepted estimate, as when a watch is opened to inspect it.
+- Consent is for one part. The owner may change it until the part is settled, and only their latest
+  word is kept. The shop still has to record that it kept the part.
+- Returning, keeping or writing off a part is final. One that's put back in the watch is `returned`.
+- Nothing happens by the passing of time, and silence is never consent. A watchmaker may close a
+  repair as `abandoned`, under the same rule for parts, so it stays open while the shop holds any.
+- Accounts can't be deleted, since the record names them. A name can't be an email address.
+- A token lasts 30 days. A new password ends the account's other tokens.
+- Money is whole cents in the shop's one currency, up to 10,000,000,000 for a line. Any tax is part
+  of the price.
+- A repair holds 50 estimates of 100 lines, 500 charges (voided ones too) and 500 parts. The name of
+  a watch, an item or a part has up to 200 bytes, and a note or an explanation 1,000.
