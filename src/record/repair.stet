@@ -1,6 +1,6 @@
 // The record of one watch's repair. Only the methods here can change it.
 import server/store
-import ./estimate { Answer, Cents, Decision, Estimate, Lines }
+import ./estimate { Answer, Cents, Decision, Estimate, Line, Lines }
 import ./part { Consent, Fate, Part, Settlement }
 import ./refusal { Refusal }
 import ./stamp { Person, Stamp }
@@ -126,6 +126,22 @@ pub fn Repair.write_estimate(edit self, take lines: Lines, take note: Note, take
 // The owner names the estimate, so they can't accept a revision that arrived while they were
 // reading the one before.
 pub fn Repair.answer(edit self, at: Int, decision: Decision, take given: Stamp) {
+  // A valid answer is never refused, and is stored as it was given.
+  claim succeeds
+    == (can_answer(old self, at)
+      and (old given).by.id == @owner.id
+      and (decision is :declined or covers(old @estimates[at].lines, old @work)))
+  claim if succeeds {
+    @estimates[at].answer == Answer { decision, given: old given }
+  }
+
+  // The owner isn't held to anything else, and a decline leaves the agreement as it was.
+  claim @agreed_at == if succeeds and decision is :accepted { some(at) } else { old @agreed_at }
+  claim @parts == old @parts and @work == old @work and @closed == old @closed
+  claim @estimates.size == old @estimates.size and every other in 0..@estimates.size {
+    (succeeds and other == at) or @estimates[other] == (old @estimates)[other]
+  }
+
   @check_open()
   if given.by.id != @owner.id { fail Refusal.not_owner }
   estimate = @estimates.get(at) else fail Refusal.not_found
@@ -136,6 +152,28 @@ pub fn Repair.answer(edit self, at: Int, decision: Decision, take given: Stamp) 
   if decision is :accepted and not @is_covered_by(estimate) { fail Refusal.bill_not_covered }
   @estimates[at].answer = Answer { decision, given }
   if decision is :accepted { @agreed_at = at }
+}
+
+// Only the newest estimate can be answered, once, and while the repair is open.
+pub spec fn can_answer(repair: Repair, at: Int) -> Bool {
+  repair.closed is none
+    and 0 <= at
+    and at == repair.estimates.size - 1
+    and repair.estimates[at].answer is none
+}
+
+// Every charge on the bill is for one of these lines, and neither an item nor the whole is over.
+pub spec fn covers(lines: [Line], entries: [Work]) -> Bool {
+  (every entry in entries {
+    entry.voided is not none or lines.any(line => line.item == entry.item)
+  })
+    and entries.sum(entry => if entry.voided is none { entry.charge_cents } else { 0 })
+      <= lines.sum(line => line.price_cents)
+    and every line in lines {
+      entries.sum(entry => {
+        if entry.voided is none and entry.item == line.item { entry.charge_cents } else { 0 }
+      }) <= line.price_cents
+    }
 }
 
 pub fn Repair.record_work(
@@ -193,11 +231,28 @@ pub fn Repair.record_removal(edit self, take description: Label, take removed: S
 
 // The owner may change their mind until the part is settled.
 pub fn Repair.set_consent(edit self, at: Int, shop_may_keep: Bool, take given: Stamp) {
+  // Giving or withdrawing consent is never refused while the shop holds the part, and is stored as
+  // it was given.
+  claim succeeds == (is_held(old self, at) and (old given).by.id == @owner.id)
+  claim if succeeds {
+    @parts[at] == Part { ..(old @parts)[at], consent: Consent { shop_may_keep, given: old given } }
+  }
+
+  // It's for that one part, and agrees to nothing else.
+  claim @estimates == old @estimates and @work == old @work and @closed == old @closed
+  claim @parts.size == old @parts.size and every other in 0..@parts.size {
+    (succeeds and other == at) or @parts[other] == (old @parts)[other]
+  }
+
   @check_open()
   if given.by.id != @owner.id { fail Refusal.not_owner }
   part = @parts.get(at) else fail Refusal.not_found
   if part.settled is not none { fail Refusal.already_settled }
   @parts[at].consent = Consent { shop_may_keep, given }
+}
+
+spec fn is_held(repair: Repair, at: Int) -> Bool {
+  0 <= at < repair.parts.size and repair.parts[at].settled is none
 }
 
 pub fn Repair.settle_part(edit self, at: Int, take fate: Fate, take recorded: Stamp) {

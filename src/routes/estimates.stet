@@ -3,6 +3,7 @@ import json { Json }
 import server/http { Created, Reply, Request, Response, SignedIn, Staff }
 import server/verbs { Verbs }
 import ../record/estimate { Decision, Lines }
+import ../record/repair { Repair }
 import ../record/words { Note }
 import ./changes { Number, change_repair }
 import ./views
@@ -27,10 +28,14 @@ fn write(caller: Staff<Text>, request: Request, id: Str, new: NewEstimate) -> Re
 }
 
 fn accept_estimate(caller: SignedIn<Text>, request: Request, id: Str, number: Number) -> Response {
+  claim before Repair.answer(_, at, decision, _) { at == number - 1 and decision is :accepted }
+
   answer(caller, request, id, number - 1, :accepted)
 }
 
 fn decline_estimate(caller: SignedIn<Text>, request: Request, id: Str, number: Number) -> Response {
+  claim before Repair.answer(_, at, decision, _) { at == number - 1 and decision is :declined }
+
   answer(caller, request, id, number - 1, :declined)
 }
 

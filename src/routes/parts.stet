@@ -3,6 +3,7 @@ import json { Json }
 import server/http { Created, Reply, Request, Response, SignedIn, Staff }
 import server/verbs { Verbs }
 import ../record/part { Fate }
+import ../record/repair { Repair }
 import ../record/words { Label }
 import ./changes { Number, Reason, change_repair }
 import ./views
@@ -58,6 +59,10 @@ fn set_consent(
   number: Number,
   new: NewConsent,
 ) -> Response {
+  claim before Repair.set_consent(_, at, shop_may_keep, _) {
+    at == number - 1 and shop_may_keep == new.shop_may_keep
+  }
+
   change_repair(caller, request, id, (repair, stamp) => {
     repair.set_consent(number - 1, new.shop_may_keep, stamp)
     http.json_of(200, views.of_part(repair, number - 1))
