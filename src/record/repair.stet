@@ -88,6 +88,8 @@ pub Repair is store.Row
 pub Repair is Equal
 
 pub fn Repair.new(take owner: Person, take watch: Label, take opened: Stamp) -> Repair {
+  claim result.owner == old owner and result.watch == old watch and result.opened == old opened
+
   Repair { owner, watch, opened }
 }
 
@@ -97,7 +99,11 @@ pub fn Repair.status(self) -> Status {
   if @closed is none { :open } else { :closed }
 }
 
-pub fn Repair.bill(self) -> Int { @work.sum(entry => entry.billed()) }
+pub fn Repair.bill(self) -> Int {
+  claim result == @work.sum(entry => if entry.voided is none { entry.charge_cents } else { 0 })
+
+  @work.sum(entry => entry.billed())
+}
 
 fn Repair.billed_for(self, item: Str) -> Int {
   @work.sum(entry => if entry.item == item { entry.billed() } else { 0 })
@@ -116,6 +122,16 @@ fn Repair.check_open(self) {
 
 // An earlier estimate that's still waiting can no longer be answered.
 pub fn Repair.write_estimate(edit self, take lines: Lines, take note: Note, take written: Stamp) {
+  // An estimate that covers the bill is never refused, and starts out unanswered.
+  claim succeeds == (old @closed is none and old @estimates.size < 50 and covers(old lines, @work))
+  claim if succeeds {
+    @estimates
+      == old @estimates
+        + [Estimate { lines: old lines, note: old note, written: old written, answer: none }]
+  }
+
+  claim self == Repair { ..old self, estimates: @estimates }
+
   @check_open()
   if @estimates.size >= max_estimates { fail Refusal.record_full }
   estimate = Estimate { lines, note, written }
@@ -187,6 +203,14 @@ pub fn Repair.record_work(
   claim succeeds
     == (old @closed is none and old @work.size < 500 and allows(old self, old item, charge_cents))
   claim if succeeds { @bill() == (old self).bill() + charge_cents }
+  claim if succeeds {
+    @work
+      == old @work + [
+        Work { item: old item, charge_cents, note: old note, recorded: old recorded, voided: none },
+      ]
+  }
+
+  claim self == Repair { ..old self, work: @work }
 
   @check_open()
   if @work.size >= work.max_entries { fail Refusal.record_full }
@@ -216,6 +240,18 @@ spec fn allows(repair: Repair, item: Str, cents: Int) -> Bool {
 }
 
 pub fn Repair.void_work(edit self, at: Int, take explanation: Explanation, take recorded: Stamp) {
+  // Any charge on an open bill can be taken off it, and no other goes with it.
+  claim succeeds == (old @closed is none and old @work.get(at) is some(was) and was.voided is none)
+  claim if succeeds {
+    @work[at].voided == Voiding { explanation: old explanation, recorded: old recorded }
+  }
+
+  claim @work.size == old @work.size and every other in 0..@work.size {
+    (succeeds and other == at) or @work[other] == (old @work)[other]
+  }
+
+  claim self == Repair { ..old self, work: @work }
+
   @check_open()
   entry = @work.get(at) else fail Refusal.not_found
   if entry.voided is not none { fail Refusal.already_voided }
@@ -224,6 +260,17 @@ pub fn Repair.void_work(edit self, at: Int, take explanation: Explanation, take 
 
 // This needs no estimate: a part that's out of the watch has to be on the record, whyever it's out.
 pub fn Repair.record_removal(edit self, take description: Label, take removed: Stamp) {
+  // A removed part always gets on the record, as held by the shop and with no consent.
+  claim succeeds == (old @closed is none and old @parts.size < 500)
+  claim if succeeds {
+    @parts
+      == old @parts + [
+        Part { description: old description, removed: old removed, consent: none, settled: none },
+      ]
+  }
+
+  claim self == Repair { ..old self, parts: @parts }
+
   @check_open()
   if @parts.size >= max_parts { fail Refusal.record_full }
   @parts.push(Part { description, removed })
@@ -256,6 +303,21 @@ spec fn is_held(repair: Repair, at: Int) -> Bool {
 }
 
 pub fn Repair.settle_part(edit self, at: Int, take fate: Fate, take recorded: Stamp) {
+  // A part that the shop holds can always be accounted for, and that accounts for no other.
+  claim succeeds
+    == (is_held(old self, at)
+      and (old fate is not :kept or (old @parts)[at].consent?.shop_may_keep == true))
+  claim if succeeds {
+    @parts[at]
+      == Part { ..(old @parts)[at], settled: Settlement { fate: old fate, recorded: old recorded } }
+  }
+
+  claim @parts.size == old @parts.size and every other in 0..@parts.size {
+    (succeeds and other == at) or @parts[other] == (old @parts)[other]
+  }
+
+  claim self == Repair { ..old self, parts: @parts }
+
   @check_open()
   part = @parts.get(at) else fail Refusal.not_found
   if part.settled is not none { fail Refusal.already_settled }
@@ -266,7 +328,8 @@ pub fn Repair.settle_part(edit self, at: Int, take fate: Fate, take recorded: St
 pub fn Repair.close(edit self, take closing: Closing) {
   // Nothing else, such as an estimate that nobody answers, can hold a repair open.
   claim succeeds == (old @closed is none and every part in old @parts { part.settled is not none })
-  claim if succeeds { @closed is not none }
+  claim if succeeds { @closed == old closing }
+  claim self == Repair { ..old self, closed: @closed }
 
   @check_open()
   if @parts.any(part => part.settled is none) { fail Refusal.parts_outstanding }

@@ -3,6 +3,7 @@ import json { Json }
 import server/http { Created, Reply, Request, Response, Staff }
 import server/verbs { Verbs }
 import ../record/estimate { Cents }
+import ../record/repair { Repair }
 import ../record/words { Label, Note }
 import ./changes { Number, Reason, change_repair }
 import ./views
@@ -15,6 +16,10 @@ pub fn add_routes(edit router: http.Router<Text>) {
 data NewWork is Json { item: Label, charge_cents: Cents, note: Note = "" }
 
 fn record_work(caller: Staff<Text>, request: Request, id: Str, new: NewWork) -> Response {
+  claim before Repair.record_work(_, item, charge_cents, note, _) {
+    item == new.item and charge_cents == new.charge_cents and note == new.note
+  }
+
   change_repair(caller, request, id, (repair, stamp) => {
     repair.record_work(new.item, new.charge_cents, new.note, stamp)
     Created(views.of_work(repair, repair.work.size - 1)).respond()
@@ -28,6 +33,10 @@ fn void_work(
   number: Number,
   reason: Reason,
 ) -> Response {
+  claim before Repair.void_work(_, at, explanation, _) {
+    at == number - 1 and explanation == reason.explanation
+  }
+
   change_repair(caller, request, id, (repair, stamp) => {
     repair.void_work(number - 1, reason.explanation, stamp)
     http.json_of(200, views.of_work(repair, number - 1))

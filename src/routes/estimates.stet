@@ -21,6 +21,8 @@ pub fn add_routes(edit router: http.Router<Text>) {
 data NewEstimate is Json { lines: Lines, note: Note = "" }
 
 fn write(caller: Staff<Text>, request: Request, id: Str, new: NewEstimate) -> Response {
+  claim before Repair.write_estimate(_, lines, note, _) { lines == new.lines and note == new.note }
+
   change_repair(caller, request, id, (repair, stamp) => {
     repair.write_estimate(new.lines, new.note, stamp)
     Created(views.of_estimate(repair, repair.estimates.size - 1)).respond()

@@ -19,6 +19,8 @@ pub fn add_routes(edit router: http.Router<Text>) {
 data NewPart is Json { description: Label }
 
 fn record_removal(caller: Staff<Text>, request: Request, id: Str, new: NewPart) -> Response {
+  claim before Repair.record_removal(_, description, _) { description == new.description }
+
   change_repair(caller, request, id, (repair, stamp) => {
     repair.record_removal(new.description, stamp)
     Created(views.of_part(repair, repair.parts.size - 1)).respond()
@@ -26,6 +28,8 @@ fn record_removal(caller: Staff<Text>, request: Request, id: Str, new: NewPart) 
 }
 
 fn return_part(caller: Staff<Text>, request: Request, id: Str, number: Number) -> Response {
+  claim before Repair.settle_part(_, at, fate, _) { at == number - 1 and fate is :returned }
+
   settle(caller, request, id, number - 1, :returned)
 }
 
@@ -36,10 +40,16 @@ fn write_off_part(
   number: Number,
   reason: Reason,
 ) -> Response {
+  claim before Repair.settle_part(_, at, fate, _) {
+    at == number - 1 and fate == :written_off(reason.explanation)
+  }
+
   settle(caller, request, id, number - 1, :written_off(reason.explanation))
 }
 
 fn keep_part(caller: Staff<Text>, request: Request, id: Str, number: Number) -> Response {
+  claim before Repair.settle_part(_, at, fate, _) { at == number - 1 and fate is :kept }
+
   settle(caller, request, id, number - 1, :kept)
 }
 

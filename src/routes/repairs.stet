@@ -23,6 +23,8 @@ pub fn add_routes(edit router: http.Router<Text>) {
 data NewRepair is Json { customer: Text, watch: Label }
 
 fn open(caller: Staff<Text>, request: Request, new: NewRepair) -> Response {
+  claim before Repair.new(_, watch, _) { watch == new.watch }
+
   database.write(request, caller, (state, tx) => {
     member = error.check_field("customer", tx.members.by_name(new.customer), "has no account")
     repair = Repair(Person { id: member.id, name: member.name }, new.watch, access.stamp_of(tx))
@@ -75,6 +77,10 @@ fn show(caller: SignedIn<Text>, request: Request, id: Str) -> views.RepairView {
 data NewClosing is Json { outcome: Outcome, note: Note = "" }
 
 fn close(caller: Staff<Text>, request: Request, id: Str, new: NewClosing) -> Response {
+  claim before Repair.close(_, closing) {
+    closing.outcome == new.outcome and closing.note == new.note
+  }
+
   change_repair(caller, request, id, (repair, stamp) => {
     repair.close(Closing { outcome: new.outcome, note: new.note, recorded: stamp })
     http.json_of(200, views.summary(id, repair))
