@@ -4,6 +4,7 @@ import server/saved_state { Tx }
 import server/store
 import ./record/history
 import ./record/repair { Repair }
+import ./record/stamp { Person, Stamp }
 import ./roles
 
 pub data RepairIndexes { owner: store.Index<Text>, status: store.Index<Text> }
@@ -45,12 +46,11 @@ pub State is saved_state.Stored {
     tx.guard_rule("only a watchmaker opens a repair", opened_by_shop)
 
     // The rules below are about edits, so without this a repair could arrive already agreed to.
-    starts_blank = repairs.all_changes(before.repairs, (_, was, now) => {
-      (none, some(stored)) = (was, now) else return true
-      stored.read(private_rows.read_as(stored.owner)) is some(added)
-        and added.owner.id == stored.owner
+    starts_blank = all_added(before, after, (owner, added) => {
+      added.owner.id == owner
         and added.estimates.is_empty()
         and added.parts.is_empty()
+        and added.closed is none
     })
 
     kept_blank = tx.keeps_rule("a repair starts blank, under its owner's id", starts_blank)
@@ -72,7 +72,24 @@ pub State is saved_state.Stored {
     })
 
     tx.guard_rule("only a watchmaker records the shop's side", shop_records)
+
+    // This doesn't call `access.stamp_of`, so that one slip can't be in both.
+    name = tx.members.get(tx.user_id)?.name else ""
+    stamp = Stamp { by: Person { id: tx.user_id, name }, at: tx.now }
+    is_stamped = all_added(before, after, (_, added) => added.opened == stamp)
+      and all_edits(before, after, (was, now) => history.is_stamped(was, now, stamp))
+
+    kept_stamps = tx.keeps_rule("each entry says who made it, and when", is_stamped)
+    proved require kept_stamps
   }
+}
+
+// Returns whether `rule` is true of each new repair, and the owner that it's stored under.
+inline fn all_added(before: State, after: State, rule: fn(Str, Repair) -> Bool) -> Bool {
+  after.repairs.all_changes(before.repairs, (_, was, now) => {
+    (none, some(stored)) = (was, now) else return true
+    stored.read(private_rows.read_as(stored.owner)) is some(added) and rule(stored.owner, added)
+  })
 }
 
 // Returns whether `rule` is true of each repair that was edited, as it was and as it is now.

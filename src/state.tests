@@ -1,10 +1,21 @@
 // These tests break each rule in `State.rules` on purpose. The routes never do, so nothing else
-// would notice if a rule were weakened or removed.
+// would notice if a rule were weakened or removed. Each names the rule that refuses it, so that
+// another can't cover for that one.
+import ./record/estimate { Line }
 import ./record/repair { Closing }
 import ./record/samples { answered, by, charged, quoted, repair_of, settled, with_part_out }
 
-// Returns whether the rules let `user` replace a stored repair. Walt is the only watchmaker.
-fn is_allowed(user: Str, was: Repair?, now: Repair?) -> Bool {
+const allowed = "allowed"
+const stays_put = "a repair is never removed, or given to someone else"
+const shop_opens = "only a watchmaker opens a repair"
+const opens_blank = "a repair starts blank, under its owner's id"
+const never_rewritten = "the record is never rewritten"
+const owner_only = "nobody decides for the owner"
+const shop_only = "only a watchmaker records the shop's side"
+const true_stamps = "each entry says who made it, and when"
+
+// Returns the first rule that stops `user` replacing a stored repair. Walt is the only watchmaker.
+fn verdict(user: Str, was: Repair?, now: Repair?) -> Text {
   var before = State {}
   if was is some(repair) { before.repairs.put("1", Private(repair.owner.id, repair)) }
 
@@ -17,76 +28,82 @@ fn is_allowed(user: Str, was: Repair?, now: Repair?) -> Bool {
   role = if user == "walt" { roles.watchmaker } else { roles.customer }
   var tx = saved_state.fake_tx(user, Moment.epoch(), role)
   saved_state.run_rules(before, after, edit tx)
-  tx.broken_rule is none
+  if tx.broken_rule is some(rule) { "{rule.text()}" } else { allowed }
 }
 
 test "a repair is never removed, or given to someone else" {
-  expect not is_allowed(each("ann", "walt"), repair_of("ann"), none)
-  expect not is_allowed(each("ann", "walt"), repair_of("ann"), repair_of("walt"))
+  expect verdict(each("ann", "walt"), repair_of("ann"), none) == stays_put
+  expect verdict(each("ann", "walt"), repair_of("ann"), repair_of("walt")) == stays_put
 }
 
 test "only a watchmaker opens a repair" {
-  expect is_allowed("walt", none, repair_of("ann"))
-  expect not is_allowed("ann", none, repair_of("ann"))
+  expect verdict("walt", none, repair_of("ann")) == allowed
+  expect verdict("ann", none, repair_of("ann")) == shop_opens
 }
 
-test "a repair can't be opened with the owner's decisions already in it" {
-  var consented = with_part_out()
+test "a repair can't be opened with the owner's decisions already in it, or already closed" {
+  var consented = with_part_out(), closed = repair_of("ann")
   consented.set_consent(0, true, by("ann"))
-  expect not is_allowed("walt", none, answered(:accepted))
-  expect not is_allowed("walt", none, consented)
+  closed.close(Closing { outcome: :completed, note: "", recorded: by("walt") })
+  expect verdict("walt", none, answered(:accepted)) == opens_blank
+  expect verdict("walt", none, consented) == opens_blank
+  expect verdict("walt", none, closed) == opens_blank
 }
 
 test "an estimate and its answer are never rewritten" {
   user = each("ann", "walt")
-  expect not is_allowed(user, quoted(), repair_of("ann"))
-  expect not is_allowed(user, quoted(200), quoted(900))
-  expect not is_allowed(user, answered(:declined), answered(:accepted))
-  expect not is_allowed(user, answered(:accepted), quoted())
+  expect verdict(user, quoted(), repair_of("ann")) == never_rewritten
+  expect verdict(user, quoted(200), quoted(900)) == never_rewritten
+  expect verdict(user, answered(:declined), answered(:accepted)) == never_rewritten
+  expect verdict(user, answered(:accepted), quoted()) == never_rewritten
 }
 
 test "only a watchmaker writes an estimate, and only the owner answers it" {
-  expect is_allowed("walt", repair_of("ann"), quoted())
-  expect not is_allowed("ann", repair_of("ann"), quoted())
-  expect is_allowed("ann", quoted(), answered(:accepted))
-  expect not is_allowed(each("walt", "bo", ""), quoted(), answered(:accepted))
+  expect verdict("walt", repair_of("ann"), quoted()) == allowed
+  expect verdict("ann", repair_of("ann"), quoted()) == shop_only
+  expect verdict("ann", quoted(), answered(:accepted)) == allowed
+  expect verdict(each("walt", "bo", ""), quoted(), answered(:accepted)) == owner_only
 }
 
 test "only a watchmaker records work, and it's never rewritten" {
-  expect is_allowed("walt", answered(:accepted), charged(1))
-  expect not is_allowed("ann", answered(:accepted), charged(1))
-  expect not is_allowed("walt", charged(1), charged(2))
-  expect not is_allowed("walt", charged(1), answered(:accepted))
+  expect verdict("walt", answered(:accepted), charged(1)) == allowed
+  expect verdict("ann", answered(:accepted), charged(1)) == shop_only
+  expect verdict("walt", charged(1), charged(2)) == never_rewritten
+  expect verdict("walt", charged(1), answered(:accepted)) == never_rewritten
 }
 
 test "only a watchmaker voids work, and for good" {
   var voided = charged(1), cheaper = charged(0)
   voided.void_work(0, "A slip.", by("walt"))
   cheaper.void_work(0, "A slip.", by("walt"))
-  expect is_allowed("walt", charged(1), voided)
-  expect not is_allowed("ann", charged(1), voided)
-  expect not is_allowed("walt", voided, charged(1))
-  expect not is_allowed("walt", charged(1), cheaper)
+  expect verdict("walt", charged(1), voided) == allowed
+  expect verdict("ann", charged(1), voided) == shop_only
+  expect verdict("walt", voided, charged(1)) == never_rewritten
+  expect verdict("walt", charged(1), cheaper) == never_rewritten
 }
 
 test "only a watchmaker accounts for a part, and that's never rewritten" {
-  expect is_allowed("walt", repair_of("ann"), with_part_out())
-  expect is_allowed("walt", with_part_out(), settled(:returned))
-  expect not is_allowed("ann", repair_of("ann"), with_part_out())
-  expect not is_allowed("ann", with_part_out(), settled(:returned))
-  expect not is_allowed("walt", with_part_out(), repair_of("ann"))
-  expect not is_allowed("walt", with_part_out("crown"), with_part_out("screw"))
-  expect not is_allowed("walt", settled(:written_off("Lost.")), settled(:returned))
+  expect verdict("walt", repair_of("ann"), with_part_out()) == allowed
+  expect verdict("walt", with_part_out(), settled(:returned)) == allowed
+  expect verdict("ann", repair_of("ann"), with_part_out()) == shop_only
+  expect verdict("ann", with_part_out(), settled(:returned)) == shop_only
+  expect verdict("walt", with_part_out(), repair_of("ann")) == never_rewritten
+  expect verdict("walt", with_part_out("crown"), with_part_out("screw")) == never_rewritten
+  expect verdict("walt", settled(:written_off("Lost.")), settled(:returned)) == never_rewritten
 }
 
 test "only the owner gives or withdraws consent" {
   var consented = with_part_out(), withdrawn = with_part_out()
   consented.set_consent(0, true, by("ann"))
   withdrawn.set_consent(0, false, by("ann"))
-  expect is_allowed("ann", with_part_out(), consented) and is_allowed("ann", consented, withdrawn)
-  expect not is_allowed("walt", with_part_out(), consented)
-  expect not is_allowed("walt", repair_of("ann"), consented)
-  expect not is_allowed("walt", withdrawn, consented)
+  expect verdict("ann", with_part_out(), consented) == allowed
+  expect verdict("ann", consented, withdrawn) == allowed
+  expect verdict("walt", with_part_out(), consented) == owner_only
+  expect verdict("walt", repair_of("ann"), consented) == owner_only
+  expect verdict("walt", withdrawn, consented) == owner_only
+
+  // Even the owner withdraws it by a stamped entry.
+  expect verdict("ann", consented, with_part_out()) == true_stamps
 }
 
 test "only a watchmaker closes a repair, and then it doesn't change" {
@@ -94,8 +111,54 @@ test "only a watchmaker closes a repair, and then it doesn't change" {
   var closed = repair_of("ann"), closed_with_quote = quoted()
   closed.close(closing)
   closed_with_quote.close(closing)
-  expect is_allowed("walt", repair_of("ann"), closed)
-  expect not is_allowed("ann", repair_of("ann"), closed)
-  expect not is_allowed("walt", closed, repair_of("ann"))
-  expect not is_allowed("walt", closed, closed_with_quote)
+  expect verdict("walt", repair_of("ann"), closed) == allowed
+  expect verdict("ann", repair_of("ann"), closed) == shop_only
+  expect verdict("walt", closed, repair_of("ann")) == never_rewritten
+  expect verdict("walt", closed, closed_with_quote) == never_rewritten
+}
+
+type Entry = opening | estimate | answer | work | voiding | removal | consent | settlement | closing
+
+// Returns Ann's repair before and after it gets an entry with this stamp.
+fn with_entry(entry: Entry, stamp: Stamp) -> (Repair?, Repair) {
+  was = match entry {
+    :answer => quoted()
+    :consent | :settlement => with_part_out()
+    else => charged(1)
+  }
+
+  var now = copy was
+  match entry {
+    :opening => return (none, Repair(by("ann").by, "Omega", stamp))
+    :estimate =>
+      now.write_estimate([Line { item: "clean", kind: :task, price_cents: 9 }], "", stamp)
+    :answer => now.answer(0, :accepted, stamp)
+    :work => now.record_work("clean", 1, "", stamp)
+    :voiding => now.void_work(0, "A slip.", stamp)
+    :removal => now.record_removal("crown", stamp)
+    :consent => now.set_consent(0, true, stamp)
+    :settlement => now.settle_part(0, :returned, stamp)
+    :closing => now.close(Closing { outcome: :completed, note: "", recorded: stamp })
+  }
+
+  (was, now)
+}
+
+test "no entry can be made in another's name, or at another time" {
+  entry = each(Entry.all)
+  user = if entry is :answer | :consent { "ann" } else { "walt" }
+  honest = by(user)
+  var stamps: List<Stamp> = [
+    honest,
+    Stamp { ..honest, at: honest.at - 1ms },
+    Stamp { ..honest, at: honest.at + 1ms },
+    Stamp { ..honest, by: Person { id: user, name: "meg" } },
+  ]
+
+  // A decision under anyone else's id can't even be built.
+  if user == "walt" { stamps.push(by("meg")) }
+  for stamp in stamps {
+    (was, now) = with_entry(entry, stamp)
+    expect verdict(user, was, now) == if stamp == honest { allowed } else { true_stamps }
+  }
 }

@@ -1,6 +1,7 @@
 // Compares a repair before and after a change, for the store's rules. These don't call the methods
 // that make the changes, so that one slip can't be in both.
 import ./repair { Repair }
+import ./stamp { Stamp }
 import ./work { Work }
 
 // Returns whether everything that was on the record still is.
@@ -51,4 +52,35 @@ pub fn has_same_entries(was: Repair, now: Repair) -> Bool {
     and now.work == was.work
     and now.parts.size == was.parts.size
     and every at in 0..was.parts.size { now.parts[at].settled == was.parts[at].settled }
+}
+
+// Returns whether everything that's new on the record has this stamp. A consent can be replaced by
+// a later one, but not just taken off.
+pub fn is_stamped(was: Repair, now: Repair, stamp: Stamp) -> Bool {
+  stamps_estimates(was, now, stamp)
+    and stamps_work(was, now, stamp)
+    and stamps_parts(was, now, stamp)
+    and (now.closed == was.closed or now.closed?.recorded == stamp)
+}
+
+fn stamps_estimates(was: Repair, now: Repair, stamp: Stamp) -> Bool {
+  every at, estimate in now.estimates {
+    (at < was.estimates.size or estimate.written == stamp)
+      and (estimate.answer == was.estimates.get(at)?.answer or estimate.answer?.given == stamp)
+  }
+}
+
+fn stamps_work(was: Repair, now: Repair, stamp: Stamp) -> Bool {
+  every at, entry in now.work {
+    (at < was.work.size or entry.recorded == stamp)
+      and (entry.voided == was.work.get(at)?.voided or entry.voided?.recorded == stamp)
+  }
+}
+
+fn stamps_parts(was: Repair, now: Repair, stamp: Stamp) -> Bool {
+  every at, part in now.parts {
+    (at < was.parts.size or part.removed == stamp)
+      and (part.consent == was.parts.get(at)?.consent or part.consent?.given == stamp)
+      and (part.settled == was.parts.get(at)?.settled or part.settled?.recorded == stamp)
+  }
 }

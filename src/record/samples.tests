@@ -5,7 +5,8 @@ import ./stamp { Person, Stamp }
 import ./words
 import ./part
 
-pub fn by(name: Str) -> Stamp { Stamp { by: Person { id: name, name }, at: Moment.epoch() } }
+// The stamp of a fake change, which has no accounts to find a name in.
+pub fn by(id: Str) -> Stamp { Stamp { by: Person { id, name: "" }, at: Moment.epoch() } }
 
 // A repair that Walt, a watchmaker, has just opened.
 pub fn repair_of(owner: Str) -> Repair { Repair(by(owner).by, "Omega", by("walt")) }
