@@ -43,7 +43,8 @@ pub State is saved_state.Stored {
       was is not none or tx.role >= roles.watchmaker
     })
 
-    tx.guard_rule("only a watchmaker opens a repair", opened_by_shop)
+    kept_opening = tx.keeps_rule("only a watchmaker opens a repair", opened_by_shop)
+    proved require kept_opening
 
     // The rules below are about edits, so without this a repair could arrive already agreed to.
     starts_blank = all_added(before, after, (owner, added) => {
@@ -71,7 +72,8 @@ pub State is saved_state.Stored {
       tx.role >= roles.watchmaker or history.has_same_entries(was, now)
     })
 
-    tx.guard_rule("only a watchmaker records the shop's side", shop_records)
+    kept_shop_side = tx.keeps_rule("only a watchmaker records the shop's side", shop_records)
+    proved require kept_shop_side
 
     // This doesn't call `access.stamp_of`, so that one slip can't be in both.
     name = tx.members.get(tx.user_id)?.name else ""
