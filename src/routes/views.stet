@@ -2,12 +2,17 @@
 import format
 import json { Json }
 import ../record/estimate { Line }
-import ../record/repair { Outcome, Repair, Status }
+import ../record/repair { Outcome, Repair, Status, can_answer, covers }
 import ../record/stamp { Stamp }
 
 pub data StampView is Json { by: Text, at: Moment }
 
 fn of_stamp(stamp: Stamp) -> StampView { StampView { by: stamp.by.name, at: stamp.at } }
+
+// The view has the stamp's name and time, and is missing only if the stamp is.
+spec fn shows(view: StampView?, stamp: Stamp?) -> Bool {
+  view?.by == stamp?.by.name and view?.at == stamp?.at
+}
 
 pub data Summary is Json {
   id: Text,
@@ -25,6 +30,14 @@ pub fn summary(id: Str, repair: Repair) -> Summary {
   // The bill that's shown is the one that the repair's claims limit.
   claim result.bill_cents
     == repair.work.sum(entry => if entry.voided is none { entry.charge_cents } else { 0 })
+  claim result.id == id and result.customer == repair.owner.name and result.watch == repair.watch
+  claim shows(result.opened, repair.opened)
+
+  // It's shown as closed exactly when it is, and with how it ended.
+  claim (result.status is :closed) == (repair.closed is not none)
+  claim result.closed?.outcome == repair.closed?.outcome
+    and result.closed?.note == repair.closed?.note
+    and shows(result.closed?.recorded, repair.closed?.recorded)
 
   Summary {
     id,
@@ -52,6 +65,26 @@ pub data RepairView is Json {
 }
 
 pub fn of_repair(id: Str, repair: Repair) -> RepairView {
+  // The agreed estimate is the last one that's shown as accepted, if any is.
+  claim if result.agreed_estimate is some(number) {
+    1 <= number <= result.estimates.size and result.estimates[number - 1].status is :accepted
+  }
+
+  claim every shown in result.estimates {
+    if shown.status is :accepted {
+      result.agreed_estimate is some(number) and shown.number <= number
+    }
+  }
+
+  // Every entry is shown, in order, as the functions below show it.
+  claim result.summary.value == summary(id, repair)
+  claim result.estimates.size == repair.estimates.size
+    and every at, shown in result.estimates { shown == of_estimate(repair, at) }
+  claim result.work.size == repair.work.size
+    and every at, shown in result.work { shown == of_work(repair, at) }
+  claim result.parts.size == repair.parts.size
+    and every at, shown in result.parts { shown == of_part(repair, at) }
+
   RepairView {
     summary: format.Flat(summary(id, repair)),
     agreed_estimate: repair.agreed_at.map(at => at + 1),
@@ -77,6 +110,22 @@ pub fn of_estimate(repair: Repair, at: Int) -> EstimateView {
   // The owner is shown the lines that they'd be accepting, and their true total.
   claim result.number == at + 1 and result.lines == repair.estimates[at].lines
   claim result.total_cents == repair.estimates[at].lines.sum(line => line.price_cents)
+  claim result.note == repair.estimates[at].note
+    and shows(result.written, repair.estimates[at].written)
+
+  // Their answer is shown as they gave it, and none is shown that they didn't give.
+  claim (result.status is :accepted) == (repair.estimates[at].answer?.decision == :accepted)
+  claim (result.status is :declined) == (repair.estimates[at].answer?.decision == :declined)
+  claim shows(result.answered, repair.estimates[at].answer?.given)
+
+  // It awaits an answer exactly when `Repair.answer` would take a yes, and is outdated when that
+  // would only take a no.
+  claim (result.status is :awaiting_answer)
+    == (can_answer(repair, at) and covers(repair.estimates[at].lines, repair.work))
+  claim (result.status is :outdated)
+    == (can_answer(repair, at) and not covers(repair.estimates[at].lines, repair.work))
+  claim (result.status is :superseded)
+    == (repair.estimates[at].answer is none and at < repair.estimates.size - 1)
 
   estimate = repair.estimates[at]
   EstimateView {
@@ -109,6 +158,16 @@ pub data WorkView is Json {
 pub data VoidingView is Json { explanation: Text, recorded: StampView }
 
 pub fn of_work(repair: Repair, at: Int) -> WorkView {
+  claim result.number == at + 1
+    and result.item == repair.work[at].item
+    and result.charge_cents == repair.work[at].charge_cents
+    and result.note == repair.work[at].note
+    and shows(result.recorded, repair.work[at].recorded)
+
+  // A charge is shown as voided exactly when it's off the bill.
+  claim result.voided?.explanation == repair.work[at].voided?.explanation
+    and shows(result.voided?.recorded, repair.work[at].voided?.recorded)
+
   entry = repair.work[at]
   WorkView {
     number: at + 1,
@@ -137,7 +196,25 @@ pub data PartView is Json {
 pub data ConsentView is Json { shop_may_keep: Bool, given: StampView }
 
 pub fn of_part(repair: Repair, at: Int) -> PartView {
-  claim if repair.parts[at].settled?.fate is some(:written_off(why)) { result.explanation == why }
+  claim result.number == at + 1
+    and result.description == repair.parts[at].description
+    and shows(result.removed, repair.parts[at].removed)
+
+  // The owner is told where the part went, and why if it was written off.
+  claim if repair.parts[at].settled?.fate is some(:written_off(why)) {
+    result.status is :written_off and result.explanation == why
+  } else {
+    result.explanation is none
+  }
+
+  claim (result.status is :held) == (repair.parts[at].settled is none)
+  claim (result.status is :returned) == (repair.parts[at].settled?.fate == :returned)
+  claim (result.status is :kept) == (repair.parts[at].settled?.fate == :kept)
+  claim shows(result.settled, repair.parts[at].settled?.recorded)
+
+  // Their latest word on it is shown, and none that they didn't give.
+  claim result.consent?.shop_may_keep == repair.parts[at].consent?.shop_may_keep
+    and shows(result.consent?.given, repair.parts[at].consent?.given)
 
   part = repair.parts[at]
   PartView {
