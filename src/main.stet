@@ -1,5 +1,6 @@
 // A watch repair shop's record of what each customer agreed to. record/ has a repair and its rules,
-// state.stet stores it, access.stet says who may reach it, and routes/ has the API.
+// state.stet stores it, access.stet says who may reach it, and routes/ has the API. privacy.stet
+// proves that the API keeps customers apart.
 //
 // NOTES.md lists what must always hold, and README.md says what makes sure of it.
 
@@ -13,6 +14,7 @@ import server/members
 import server/private_rows
 import server/saved_state
 import ./access
+import ./privacy
 import ./roles
 import ./routes/accounts
 import ./routes/bill

@@ -70,6 +70,30 @@ test "no other customer can tell that Ann has a repair" with scenarios {
   })
 }
 
+// Ann's repair falls between two of Walt's, where it could shift an id, a page or a cursor.
+test "nor can a dismissed watchmaker, even by paging through their own repairs" with scenarios {
+  two_worlds.run(with_server, worlds => {
+    (ann, walt, meg) = (sign_up("ann"), shop.hire("walt"), manager())
+    _ = shop.open_repair(walt, "walt")
+    expect meg.delete("/watchmakers/walt").status() == 204
+    secret = worlds.secretly(owner: ann, outsiders: [walt], () => {
+      opened = meg.post("/repairs", `{"customer":"ann","watch":"Omega"}`)
+      repair = "/repairs/{opened.text_at("id")}"
+      expect shop.quote(meg, repair, [("clean", 200)]).status() == 201
+      expect shop.remove(meg, repair, "crown").status() == 201
+      opened
+    })
+
+    anns = "/repairs/{secret.text_at("id")}"
+    _ = (shop.accept(walt, anns, 1), shop.decline(walt, anns, 1), shop.consent(walt, anns, 1, true))
+    _ = shop.open_repair(meg, "walt")
+    for list in ["/repairs?limit=1", "/repairs?limit=1&status=open"] {
+      next = walt.get(list).text_at("next")
+      expect walt.get("{list}&from={next}").json_at("next") == "null"
+    }
+  })
+}
+
 // Charges for a task, removes a part and accepts a revision, all at once. Each has its own
 // idempotency key.
 fn send_changes(ann: TestClient, meg: TestClient, repair: Str) -> (Reply, Reply, Reply) {

@@ -3,13 +3,13 @@ import error
 import json { Json }
 import server/http { Request, Response }
 import server/private_rows { Private }
-import server/saved_state
+import server/saved_state { Tx }
 import ../access
 import ../record/refusal { Refusal }
 import ../record/repair { Repair }
 import ../record/stamp { Stamp }
 import ../record/words { Explanation }
-import ../state { database }
+import ../state { State, database }
 
 // Clients count a repair's entries from 1, and the record counts them from 0.
 pub type Number = Int where it >= 1
@@ -25,13 +25,21 @@ pub inline fn change_repair(
   id: Str,
   change: pure fn(edit Repair, Stamp) -> Response fails Refusal,
 ) -> Response {
-  database.write(request, caller, (state, tx) => {
-    var repair = access.find_repair(state, access.writer_for(tx), id)
-    response = change(edit repair, access.stamp_of(tx)) catch refusal {
-      fail error.new(refusal.status, "{refusal.message}", code: "{refusal}")
-    }
+  database.write(request, caller, (state, tx) => apply(edit state, tx, id, change))
+}
 
-    state.repairs.put(id, Private(repair.owner.id, repair))
-    response
-  })
+// privacy.stet's proof covers this and not `change_repair`, so put any new logic here.
+pub inline fn apply(
+  edit state: State,
+  tx: Tx,
+  id: Str,
+  change: pure fn(edit Repair, Stamp) -> Response fails Refusal,
+) -> Response {
+  var repair = access.find_repair(state, access.writer_for(tx), id)
+  response = change(edit repair, access.stamp_of(tx)) catch refusal {
+    fail error.new(refusal.status, "{refusal.message}", code: "{refusal}")
+  }
+
+  state.repairs.put(id, Private(repair.owner.id, repair))
+  response
 }

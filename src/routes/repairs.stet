@@ -9,7 +9,7 @@ import ../access
 import ../record/repair { Closing, Outcome, Repair, Status }
 import ../record/stamp { Person }
 import ../record/words { Label, Note }
-import ../state { database }
+import ../state { State, database }
 import ./changes { change_repair }
 import ./views
 
@@ -69,9 +69,12 @@ fn page_of<O: store.Order<Text, Private<Repair>, store.InMemory>>(
 }
 
 fn show(caller: SignedIn<Text>, request: Request, id: Str) -> views.RepairView {
-  database.read(request, state => {
-    views.of_repair(id, access.find_repair(state, access.viewer_for(caller), id))
-  })
+  database.read(request, state => record_for(state, caller, id))
+}
+
+// privacy.stet's proof covers this and not `show`, so put any new logic here.
+pub fn record_for(state: State, caller: SignedIn<Text>, id: Str) -> views.RepairView {
+  views.of_repair(id, access.find_repair(state, access.viewer_for(caller), id))
 }
 
 data NewClosing is Json { outcome: Outcome, note: Note = "" }
