@@ -1,12 +1,14 @@
 // Runs generated steps on both the server and a plain model of one repair, which is written from
 // SPEC.md and NOTES.md and calls none of the server's code.
-import server/scenarios { Reply, TestClient, kill, start }
+import json { Json }
+import server/scenarios { Reply, TestClient, checkpoint, kill, minute, move_clock, start }
 import ./shop
 
 type Item = clean | spring
 type Price = Int where 0 <= it <= 3
 type Position = Int where 0 <= it <= 1
 type Disposal = returned | kept | written_off
+type Ending = completed | canceled | abandoned
 
 // Walt, the watchmaker, takes every step but the owner's. He tries those too, before Ann does.
 type Step =
@@ -17,105 +19,271 @@ type Step =
   | remove
   | consent(Position, Bool)
   | settle(Position, Disposal)
-  | close
+  | close(Ending)
   | crash
 
 type Steps = List<Step> where it.size <= 24
 
-type Offer { prices: List<(Text, Int)>, is_answered: Bool = false }
-type Charge { item: Text, cents: Int, is_void: Bool = false }
-type Removed { may_keep: Bool = false, status: Text = "held" }
-
-type Model {
-  offers: List<Offer> = [],
-  agreed: List<(Text, Int)> = [],
-  charges: List<Charge> = [],
-  parts: List<Removed> = [],
-  is_closed: Bool = false,
+// The model is the record as a client reads it, so that all of a reply can be compared.
+data Record is Json {
+  id: Text,
+  customer: Text,
+  watch: Text,
+  status: Text,
+  opened: Signed,
+  bill_cents: Int,
+  closed: Ended? = none,
+  agreed_estimate: Int? = none,
+  estimates: List<Offer>,
+  work: List<Charge>,
+  parts: List<Removed>,
 }
 
-fn fits(charges: [Charge], prices: [(Text, Int)]) -> Bool {
-  var left = Map.of_pairs(prices)
-  for charge in charges.filter(charge => not charge.is_void) {
+data Signed { by: Text, at: Moment }
+data Ended { outcome: Text, note: Text, recorded: Signed }
+data Priced is Json { item: Text, kind: Text, price_cents: Int }
+
+data Offer {
+  number: Int,
+  status: Text,
+  lines: List<Priced>,
+  total_cents: Int,
+  note: Text,
+  written: Signed,
+  answered: Signed? = none,
+}
+
+data Charge {
+  number: Int,
+  item: Text,
+  charge_cents: Int,
+  note: Text,
+  recorded: Signed,
+  voided: Voided? = none,
+}
+
+data Voided { explanation: Text, recorded: Signed }
+
+data Removed {
+  number: Int,
+  description: Text,
+  status: Text,
+  explanation: Text? = none,
+  removed: Signed,
+  consent: Word? = none,
+  settled: Signed? = none,
+}
+
+data Word { shop_may_keep: Bool, given: Signed }
+
+fn fits(charges: [Charge], lines: [Priced]) -> Bool {
+  var left = Map.of(lines, line => (line.item, line.price_cents))
+  for charge in charges.filter(charge => charge.voided is none) {
     edit room = left.get(charge.item) else return false
-    room -= charge.cents
+    room -= charge.charge_cents
   }
 
   left.all((_, room) => room >= 0)
 }
 
-fn prices_of(clean: Price?, spring: Price?) -> List<(Text, Int)> {
-  var prices = List<(Text, Int)>()
-  if clean is some(price) { prices.push(("clean", price)) }
-  if spring is some(price) { prices.push(("spring", price)) }
-  prices
+fn lines_of(clean: Price?, spring: Price?) -> List<Priced> {
+  var lines = List<Priced>()
+  if clean is some(price_cents) {
+    lines.push(Priced { item: "clean", kind: "task", price_cents })
+  }
+
+  if spring is some(price_cents) {
+    lines.push(Priced { item: "spring", kind: "part", price_cents })
+  }
+
+  lines
 }
 
-// Returns whether the step is allowed.
-fn Model.apply(edit self, step: Step) -> Bool {
-  if @is_closed { return step is :crash }
+// Returns whether the step is allowed. `words` is its note, explanation or description.
+fn Record.apply(edit self, step: Step, words: Str, signed: Signed) -> Bool {
+  if @closed is not none { return false }
   match step {
     :quote(clean, spring) => {
-      prices = prices_of(clean, spring)
-      if prices.is_empty() or not fits(@charges, prices) { return false }
-      @offers.push(Offer { prices })
+      lines = lines_of(clean, spring)
+      if lines.is_empty() or not fits(@work, lines) { return false }
+      (number, total_cents) = (@estimates.size + 1, lines.sum(line => line.price_cents))
+      @estimates.push(Offer {
+        number,
+        status: "",
+        lines,
+        total_cents,
+        note: words,
+        written: signed,
+      })
     }
     :answer(is_yes, from_newest) => {
-      edit offer = @offers.last() else return false
-      if from_newest > 0 or offer.is_answered { return false }
-      if is_yes and not fits(@charges, offer.prices) { return false }
-      offer.is_answered = true
-      if is_yes { @agreed = offer.prices }
+      edit offer = @estimates.last() else return false
+      if from_newest > 0 or offer.answered is not none { return false }
+      if is_yes and not fits(@work, offer.lines) { return false }
+      offer.answered = signed
+      offer.status = if is_yes { "accepted" } else { "declined" }
+      if is_yes { @agreed_estimate = offer.number }
     }
-    :charge(item, cents) => {
-      var charges = copy @charges
-      charges.push(Charge { item: item.name, cents })
-      if not fits(charges, @agreed) { return false }
-      @charges = charges
+    :charge(item, charge_cents) => {
+      agreed = @estimates[(@agreed_estimate else return false) - 1]
+      number = @work.size + 1
+      work =
+        @work + [Charge { number, item: item.name, charge_cents, note: words, recorded: signed }]
+      if not fits(work, agreed.lines) { return false }
+      @work = work
+      @bill_cents += charge_cents
     }
     :void(at) => {
-      if at >= @charges.size or @charges[at].is_void { return false }
-      @charges[at].is_void = true
+      if at >= @work.size or @work[at].voided is not none { return false }
+      @work[at].voided = Voided { explanation: words, recorded: signed }
+      @bill_cents -= @work[at].charge_cents
     }
-    :remove => @parts.push(Removed {})
-    :consent(at, may_keep) => {
+    :remove => {
+      number = @parts.size + 1
+      @parts.push(Removed { number, description: words, status: "held", removed: signed })
+    }
+    :consent(at, shop_may_keep) => {
       if at >= @parts.size or @parts[at].status != "held" { return false }
-      @parts[at].may_keep = may_keep
+      @parts[at].consent = Word { shop_may_keep, given: signed }
     }
     :settle(at, disposal) => {
       if at >= @parts.size or @parts[at].status != "held" { return false }
-      if disposal is :kept and not @parts[at].may_keep { return false }
+      if disposal is :kept and @parts[at].consent?.shop_may_keep != true { return false }
       @parts[at].status = disposal.name
+      @parts[at].settled = signed
+      if disposal is :written_off { @parts[at].explanation = words }
     }
-    :close => {
+    :close(ending) => {
       if @parts.any(part => part.status == "held") { return false }
-      @is_closed = true
+      @status = "closed"
+      @closed = Ended { outcome: ending.name, note: words, recorded: signed }
     }
     :crash => {}
+  }
+
+  for at in 0..@estimates.size {
+    if @estimates[at].answered is none { @estimates[at].status = @unanswered_status(at) }
   }
 
   true
 }
 
-fn send(client: TestClient, repair: Str, step: Step, newest: Int) -> Reply {
+fn Record.unanswered_status(self, at: Int) -> Text {
+  if at < @estimates.size - 1 { return "superseded" }
+  if @closed is not none { return "lapsed" }
+  if fits(@work, @estimates[at].lines) { "awaiting_answer" } else { "outdated" }
+}
+
+fn Record.path(self) -> Text { "/repairs/{@id}" }
+
+fn send(client: TestClient, record: Record, step: Step, words: Str) -> Reply {
+  (repair, newest) = (record.path(), record.estimates.size)
+  noted = json.object().put("note", words)
   match step {
-    :quote(clean, spring) => shop.quote(client, repair, prices_of(clean, spring))
+    :quote(clean, spring) => {
+      client.post("{repair}/estimates", noted.put("lines", lines_of(clean, spring)).finish())
+    }
     :answer(true, from_newest) => shop.accept(client, repair, newest - from_newest)
     :answer(false, from_newest) => shop.decline(client, repair, newest - from_newest)
-    :charge(item, cents) => shop.charge(client, repair, item.name, cents)
-    :void(at) => shop.void(client, repair, at + 1)
-    :remove => shop.remove(client, repair, "crown")
+    :charge(item, cents) => {
+      client.post("{repair}/work", noted.put("item", item.name).put("charge_cents", cents).finish())
+    }
+    :void(at) => shop.void(client, repair, at + 1, words)
+    :remove => shop.remove(client, repair, words)
     :consent(at, may_keep) => shop.consent(client, repair, at + 1, may_keep)
     :settle(at, :returned) => shop.give_back(client, repair, at + 1)
     :settle(at, :kept) => shop.keep(client, repair, at + 1)
-    :settle(at, :written_off) => shop.write_off(client, repair, at + 1, "Lost.")
-    :close => shop.close(client, repair)
-    :crash => {
-      kill()
-      start([])
-      client.get(repair)
-    }
+    :settle(at, :written_off) => shop.write_off(client, repair, at + 1, words)
+    :close(ending) => client.post("{repair}/close", noted.put("outcome", ending.name).finish())
+    :crash => panic("a crash isn't a request")
   }
+}
+
+// Where the reply to a step has that step's stamp.
+table stamp_in_reply(step: Step) -> Str {
+  :quote(_, _)   => "written"
+  :answer(_, _)  => "answered"
+  :charge(_, _)  => "recorded"
+  :void(_)       => "voided.recorded"
+  :remove        => "removed"
+  :consent(_, _) => "consent.given"
+  :settle(_, _)  => "settled"
+  else           => "closed.recorded"
+}
+
+// Returns the entry that a step made or changed, as JSON. A closing changes the repair as a whole.
+fn entry_in(seen: Reply, record: Record, step: Step) -> Text? {
+  match step {
+    :quote(_, _) | :answer(_, _) => seen.json_at("estimates.{record.estimates.size - 1}")
+    :charge(_, _) => seen.json_at("work.{record.work.size - 1}")
+    :void(at) => seen.json_at("work.{at}")
+    :remove => seen.json_at("parts.{record.parts.size - 1}")
+    :consent(at, _) | :settle(at, _) => seen.json_at("parts.{at}")
+    else => none
+  }
+}
+
+// Returns the stamp that the client's request should have, and its reply. Only the reply has the
+// exact time, which has to fall within the request.
+fn timed(client: TestClient, stamp: Str, request: fn() -> Reply) -> (Signed, Reply) {
+  move_clock(minute)
+  sent = Moment.from_ms(checkpoint().at)
+  reply = request()
+  at = if reply.status() < 300 { json.decode<Moment>(reply.json_at("{stamp}.at")) } else { sent }
+  expect sent <= at <= Moment.from_ms(checkpoint().at)
+  (Signed { by: client.name, at }, reply)
+}
+
+fn open(watchmaker: TestClient, customer: Str) -> Record {
+  watch = "{customer}'s Omega"
+  body = json.object().put("customer", customer).put("watch", watch).finish()
+  (opened, reply) = timed(watchmaker, "opened", () => watchmaker.post("/repairs", body))
+  id = reply.text_at("id")
+  Record {
+    id,
+    customer,
+    watch,
+    status: "open",
+    opened,
+    bill_cents: 0,
+    estimates: [],
+    work: [],
+    parts: [],
+  }
+}
+
+// Takes the step on the server and in the model, and compares the reply and the whole record.
+fn take_step(client: TestClient, edit record: Record, step: Step, words: Str) {
+  (signed, reply) = timed(client, stamp_in_reply(step), () => send(client, record, step, words))
+  is_allowed = record.apply(step, words, signed)
+  expect reply.status() < 500 and (reply.status() < 300) == is_allowed
+
+  seen = client.get(record.path())
+  expect json.decode_strict<Record>(seen.body) == record
+  if is_allowed and entry_in(seen, record, step) is some(entry) { expect reply.body == entry }
+}
+
+fn play(steps: [Step]) {
+  shop.with_server(() => {
+    (ann, walt) = (shop.sign_up("ann"), shop.hire("walt"))
+    var record = open(walt, "ann")
+    for at, step in steps {
+      words = "Step {at}"
+      match step {
+        :crash => {
+          kill()
+          start([])
+        }
+        :answer(_, _) | :consent(_, _) => {
+          expect send(walt, record, step, words).status() is 403 | 404 | 409
+          take_step(ann, edit record, step, words)
+        }
+        else => take_step(walt, edit record, step, words)
+      }
+
+      expect json.decode_strict<Record>(ann.get(record.path()).body) == record
+    }
+  })
 }
 
 // Random steps seldom get far before one closes the repair, so a run may begin with these.
@@ -129,27 +297,30 @@ const under_way: List<Step> = [
 
 test "the server agrees with a plain model" (is_under_way: Bool, steps: Steps) with scenarios {
   set_time_limit(120s)
-  shop.with_server(() => {
-    (ann, walt) = (shop.sign_up("ann"), shop.hire("walt"))
-    repair = shop.open_repair(walt, "ann")
-    var model = Model {}
-    for step in under_way.first_items(if is_under_way { under_way.size } else { 0 }) + steps {
-      is_owners = step is :answer(_, _) | :consent(_, _)
-      if is_owners {
-        expect send(walt, repair, step, model.offers.size).status() is 403 | 404 | 409
-      }
+  play(under_way.first_items(if is_under_way { under_way.size } else { 0 }) + steps)
+}
 
-      status = send(if is_owners { ann } else { walt }, repair, step, model.offers.size).status()
-      expect status < 500 and (status < 300) == model.apply(step)
+// These go on from `under_way`, through every status of an estimate and of a part.
+const to_the_end: List<Step> = [
+  :charge(:spring, 2),
+  :answer(true, 0),
+  :void(1),
+  :answer(false, 0),
+  :quote(1, none),
+  :quote(3, 3),
+  :answer(true, 1),
+  :answer(true, 0),
+  :quote(3, none),
+  :remove,
+  :consent(0, true),
+  :consent(0, false),
+  :settle(0, :kept),
+  :consent(1, true),
+  :close(:canceled),
+  :settle(1, :kept),
+]
 
-      seen = ann.get(repair)
-      billed = model.charges.filter(charge => not charge.is_void)
-      expect seen.int_at("bill_cents") == billed.sum(charge => charge.cents)
-      expect seen.int_at("estimates.size") == model.offers.size
-      expect seen.int_at("work.size") == model.charges.size
-      expect seen.int_at("parts.size") == model.parts.size
-      expect (seen.text_at("status") == "closed") == model.is_closed
-      for at, part in model.parts { expect seen.text_at("parts.{at}.status") == part.status }
-    }
-  })
+test "it agrees through a whole repair" with scenarios {
+  disposal = each(Disposal.returned, :written_off)
+  play(under_way + to_the_end + [:settle(0, disposal), :close(:abandoned), :crash, :remove])
 }

@@ -56,8 +56,13 @@ pub fn charge(watchmaker: TestClient, repair: Str, item: Str, cents: Int) -> Rep
   )
 }
 
-pub fn void(watchmaker: TestClient, repair: Str, number: Int) -> Reply {
-  watchmaker.post("{repair}/work/{number}/void", `{"explanation":"Entered twice."}`)
+pub fn void(
+  watchmaker: TestClient,
+  repair: Str,
+  number: Int,
+  why: Str = "Entered twice.",
+) -> Reply {
+  watchmaker.post("{repair}/work/{number}/void", json.object().put("explanation", why).finish())
 }
 
 pub fn remove(watchmaker: TestClient, repair: Str, part: Str) -> Reply {
