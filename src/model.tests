@@ -1,4 +1,4 @@
-// Runs generated steps on both the server and a plain model of one repair, which is written from
+// Runs generated steps on both the server and a plain model of the shop, which is written from
 // SPEC.md and NOTES.md and calls none of the server's code.
 import json { Json }
 import server/scenarios { Reply, TestClient, checkpoint, kill, minute, move_clock, start }
@@ -10,7 +10,10 @@ type Position = Int where 0 <= it <= 1
 type Disposal = returned | kept | written_off
 type Ending = completed | canceled | abandoned
 
-// Walt, the watchmaker, takes every step but the owner's. He tries those too, before Ann does.
+// Each owns a repair. Walt starts as a watchmaker, and Meg, the manager, always is one.
+type Member = ann | bo | walt
+
+// Those up to `close` are taken on the repair that was last turned to.
 type Step =
   | quote(clean: Price?, spring: Price?)
   | answer(is_yes: Bool, from_newest: Position)
@@ -21,8 +24,12 @@ type Step =
   | settle(Position, Disposal)
   | close(Ending)
   | crash
+  | turn_to(Member)
+  | hand_to(Member)
+  | appoint(Member)
+  | dismiss(Member)
 
-type Steps = List<Step> where it.size <= 24
+type Steps = List<Step> where it.size <= 36
 
 // The model is the record as a client reads it, so that all of a reply can be compared.
 data Record is Json {
@@ -34,9 +41,9 @@ data Record is Json {
   bill_cents: Int,
   closed: Ended? = none,
   agreed_estimate: Int? = none,
-  estimates: List<Offer>,
-  work: List<Charge>,
-  parts: List<Removed>,
+  estimates: List<Offer> = [],
+  work: List<Charge> = [],
+  parts: List<Removed> = [],
 }
 
 data Signed { by: Text, at: Moment }
@@ -158,7 +165,7 @@ fn Record.apply(edit self, step: Step, words: Str, signed: Signed) -> Bool {
       @status = "closed"
       @closed = Ended { outcome: ending.name, note: words, recorded: signed }
     }
-    :crash => {}
+    else => panic("that step isn't about a repair")
   }
 
   for at in 0..@estimates.size {
@@ -172,6 +179,11 @@ fn Record.unanswered_status(self, at: Int) -> Text {
   if at < @estimates.size - 1 { return "superseded" }
   if @closed is not none { return "lapsed" }
   if fits(@work, @estimates[at].lines) { "awaiting_answer" } else { "outdated" }
+}
+
+// What a list shows of it.
+fn Record.summary(self) -> Record {
+  Record { ..self, agreed_estimate: none, estimates: [], work: [], parts: [] }
 }
 
 fn Record.path(self) -> Text { "/repairs/{@id}" }
@@ -195,7 +207,7 @@ fn send(client: TestClient, record: Record, step: Step, words: Str) -> Reply {
     :settle(at, :kept) => shop.keep(client, repair, at + 1)
     :settle(at, :written_off) => shop.write_off(client, repair, at + 1, words)
     :close(ending) => client.post("{repair}/close", noted.put("outcome", ending.name).finish())
-    :crash => panic("a crash isn't a request")
+    else => panic("that step isn't about a repair")
   }
 }
 
@@ -238,50 +250,118 @@ fn open(watchmaker: TestClient, customer: Str) -> Record {
   watch = "{customer}'s Omega"
   body = json.object().put("customer", customer).put("watch", watch).finish()
   (opened, reply) = timed(watchmaker, "opened", () => watchmaker.post("/repairs", body))
-  id = reply.text_at("id")
-  Record {
-    id,
+  record = Record {
+    id: reply.text_at("id"),
     customer,
     watch,
     status: "open",
     opened,
     bill_cents: 0,
-    estimates: [],
-    work: [],
-    parts: [],
   }
+
+  expect json.decode_strict<Record>(reply.body) == record
+  record
 }
 
-// Takes the step on the server and in the model, and compares the reply and the whole record.
+// Takes the step on the server and in the model, and compares the reply.
 fn take_step(client: TestClient, edit record: Record, step: Step, words: Str) {
   (signed, reply) = timed(client, stamp_in_reply(step), () => send(client, record, step, words))
   is_allowed = record.apply(step, words, signed)
   expect reply.status() < 500 and (reply.status() < 300) == is_allowed
+  if not is_allowed { return }
 
-  seen = client.get(record.path())
-  expect json.decode_strict<Record>(seen.body) == record
-  if is_allowed and entry_in(seen, record, step) is some(entry) { expect reply.body == entry }
+  match entry_in(client.get(record.path()), record, step) {
+    some(entry) => expect reply.body == entry
+    none => expect json.decode_strict<Record>(reply.body) == record.summary()
+  }
 }
 
-fn play(steps: [Step]) {
-  shop.with_server(() => {
-    (ann, walt) = (shop.sign_up("ann"), shop.hire("walt"))
-    var record = open(walt, "ann")
-    for at, step in steps {
-      words = "Step {at}"
-      match step {
-        :crash => {
-          kill()
-          start([])
-        }
-        :answer(_, _) | :consent(_, _) => {
-          expect send(walt, record, step, words).status() is 403 | 404 | 409
-          take_step(ann, edit record, step, words)
-        }
-        else => take_step(walt, edit record, step, words)
-      }
+type Shop {
+  clients: List<TestClient>,  // each Member's, and then the manager's
+  records: List<Record>,      // each Member's
+  watchmakers: Set<Text>,
+  owner: Member,           // whose repair is on the bench
+  worker: Member = :walt,  // who takes the shop's steps, unless the manager has to
+}
 
-      expect json.decode_strict<Record>(ann.get(record.path()).body) == record
+fn Shop.manager(self) -> TestClient { @clients[Member.all.size] }
+
+// Everyone who mustn't take a step on the repair tries to, before someone who may.
+fn Shop.work_on_repair(edit self, step: Step, words: Str) {
+  is_owners = step is :answer(_, _) | :consent(_, _)
+  for client in @clients {
+    is_watchmaker = @watchmakers.has(client.name)
+    if (if is_owners { client.name == @owner.name } else { is_watchmaker }) { continue }
+
+    status = send(client, @records[Int(@owner)], step, words).status()
+    match (is_owners, is_watchmaker) {
+      (true, true) => expect status is 403 | 404 | 409
+      (true, false) => expect status == 404
+      (false, _) => expect status == 403
+    }
+  }
+
+  client = if is_owners {
+    @clients[Int(@owner)]
+  } else if @watchmakers.has(@worker.name) {
+    @clients[Int(@worker)]
+  } else {
+    @manager()
+  }
+
+  take_step(client, edit @records[Int(@owner)], step, words)
+}
+
+fn Shop.take(edit self, step: Step, words: Str) {
+  match step {
+    :crash => {
+      kill()
+      start([])
+    }
+    :turn_to(member) => @owner = member
+    :hand_to(member) => @worker = member
+    :appoint(member) => {
+      expect @manager().put("/watchmakers/{member}", "").status() == 204
+      @watchmakers.add(member.name)
+    }
+    :dismiss(member) => {
+      expect @manager().delete("/watchmakers/{member}").status() == 204
+      @watchmakers.retain(name => name != member.name)
+    }
+    else => @work_on_repair(step, words)
+  }
+}
+
+data Listing is Json { repairs: List<Record>, next: Text? }
+
+// Everyone reads every repair, and their list of them.
+fn Shop.compare(self) {
+  for client in @clients {
+    var listed = List<Record>()
+    for _, record in reverse @records {
+      seen = client.get(record.path())
+      if record.customer == client.name or @watchmakers.has(client.name) {
+        expect json.decode_strict<Record>(seen.body) == record
+        listed.push(record.summary())
+      } else {
+        expect seen.status() == 404
+      }
+    }
+
+    expect json.decode_strict<Listing>(client.get("/repairs").body)
+      == Listing { repairs: listed, next: none }
+  }
+}
+
+fn play(owner: Member, steps: [Step]) {
+  shop.with_server(() => {
+    walt = shop.hire("walt")
+    clients: List<TestClient> = [shop.sign_up("ann"), shop.sign_up("bo"), walt, shop.manager()]
+    records = Member.all.map(member => open(walt, member.name))
+    var model = Shop { clients, records, watchmakers: Set.of(["walt", "meg"]), owner }
+    for at, step in steps {
+      model.take(step, "Step {at}")
+      model.compare()
     }
   })
 }
@@ -295,9 +375,10 @@ const under_way: List<Step> = [
   :quote(2, 1),
 ]
 
-test "the server agrees with a plain model" (is_under_way: Bool, steps: Steps) with scenarios {
+test "the server agrees with a plain model" (owner: Member, is_under_way: Bool, steps: Steps)
+    with scenarios {
   set_time_limit(120s)
-  play(under_way.first_items(if is_under_way { under_way.size } else { 0 }) + steps)
+  play(owner, under_way.first_items(if is_under_way { under_way.size } else { 0 }) + steps)
 }
 
 // These go on from `under_way`, through every status of an estimate and of a part.
@@ -320,7 +401,26 @@ const to_the_end: List<Step> = [
   :settle(1, :kept),
 ]
 
-test "it agrees through a whole repair" with scenarios {
+test "it agrees through a whole repair, even a watchmaker's own" with scenarios {
   disposal = each(Disposal.returned, :written_off)
-  play(under_way + to_the_end + [:settle(0, disposal), :close(:abandoned), :crash, :remove])
+  ending: List<Step> = [:settle(0, disposal), :close(:abandoned), :crash, :remove]
+  play(each(Member.ann, :walt), under_way + to_the_end + ending)
+}
+
+test "it agrees as a repair changes hands, and its owner joins and leaves the shop" with scenarios {
+  steps: List<Step> = [
+    :appoint(:bo),
+    :hand_to(:bo),
+    :void(0),
+    :dismiss(:walt),
+    :answer(true, 0),
+    :charge(:spring, 1),
+    :turn_to(:bo),
+    :remove,
+    :consent(0, true),
+    :dismiss(:bo),
+    :settle(0, :kept),
+  ]
+
+  play(:walt, under_way + steps)
 }
