@@ -50,10 +50,26 @@ test "a repair can't be opened with the owner's decisions already in it, or alre
   expect verdict("walt", none, closed) == opens_blank
 }
 
+test "a repair can't be stored under someone other than its owner" {
+  var after = State {}
+  after.repairs.put("1", Private("bo", repair_of("ann")))
+  var tx = saved_state.fake_tx("walt", Moment.epoch(), roles.watchmaker)
+  saved_state.run_rules(State {}, after, edit tx)
+  expect tx.broken_rule is some(rule) and "{rule.text()}" == opens_blank
+}
+
+test "a repair's owner and watch are never renamed" {
+  renamed = Repair(Person { id: "ann", name: "bo" }, "Omega", by("walt"))
+  expect verdict("walt", repair_of("ann"), renamed) == never_rewritten
+  expect verdict("walt", repair_of("ann"), Repair(by("ann").by, "Seiko", by("walt")))
+    == never_rewritten
+}
+
 test "an estimate and its answer are never rewritten" {
   user = each("ann", "walt")
   expect verdict(user, quoted(), repair_of("ann")) == never_rewritten
   expect verdict(user, quoted(200), quoted(900)) == never_rewritten
+  expect verdict(user, quoted(), quoted(note: "Parts are extra.")) == never_rewritten
   expect verdict(user, answered(:declined), answered(:accepted)) == never_rewritten
   expect verdict(user, answered(:accepted), quoted()) == never_rewritten
 }
@@ -104,6 +120,11 @@ test "only the owner gives or withdraws consent" {
 
   // Even the owner withdraws it by a stamped entry.
   expect verdict("ann", consented, with_part_out()) == true_stamps
+
+  // Once the part is settled, their word stands.
+  consented.settle_part(0, :returned, by("walt"))
+  withdrawn.settle_part(0, :returned, by("walt"))
+  expect verdict("ann", consented, withdrawn) == never_rewritten
 }
 
 test "only a watchmaker closes a repair, and then it doesn't change" {
@@ -161,4 +182,12 @@ test "no entry can be made in another's name, or at another time" {
     (was, now) = with_entry(entry, stamp)
     expect verdict(user, was, now) == if stamp == honest { allowed } else { true_stamps }
   }
+}
+
+test "no entry is stamped again later, apart from a consent that's given again" {
+  entry = each(Entry.all)
+  user = if entry is :answer | :consent { "ann" } else { "walt" }
+  (_, was) = with_entry(entry, Stamp { ..by(user), at: Moment.epoch() - 1ms })
+  (_, now) = with_entry(entry, by(user))
+  expect verdict(user, was, now) == if entry is :consent { allowed } else { never_rewritten }
 }

@@ -12,9 +12,9 @@ pub fn by(id: Str) -> Stamp { Stamp { by: Person { id, name: "" }, at: Moment.ep
 pub fn repair_of(owner: Str) -> Repair { Repair(by(owner).by, "Omega", by("walt")) }
 
 // Ann's repair, with an estimate for a cleaning that awaits her answer.
-pub fn quoted(price_cents: estimate.Cents = 200) -> Repair {
+pub fn quoted(price_cents: estimate.Cents = 200, note: words.Note = "") -> Repair {
   var repair = repair_of("ann")
-  repair.write_estimate([Line { item: "clean", kind: :task, price_cents }], "", by("walt"))
+  repair.write_estimate([Line { item: "clean", kind: :task, price_cents }], note, by("walt"))
   repair
 }
 
