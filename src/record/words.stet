@@ -25,3 +25,8 @@ pub fn is_readable(text: Str) -> Bool {
 
 expect is_readable("Omega") and is_readable("321") and is_readable("竜頭")
 expect not is_readable(each("", " \t\n", "-", "\u{a0}", "\u{200b}", "\u{3164}"))
+
+// The limits are in bytes, and each of these letters takes two.
+expect Label.of("é".repeat(100)) is not none and Label.of("é".repeat(100) + "a") is none
+expect Note.of("é".repeat(500)) is not none and Note.of("é".repeat(500) + "a") is none
+expect Explanation.of("é".repeat(500)) is not none and Explanation.of("é".repeat(500) + "a") is none

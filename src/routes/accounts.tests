@@ -1,4 +1,4 @@
-import server/scenarios { anonymous }
+import server/scenarios { anonymous, day, hour, move_clock }
 import ../shop { outcome, sign_up, with_server }
 
 test "nobody can sign up under an email address, which may be someone else's" with scenarios {
@@ -18,5 +18,19 @@ test "a new password takes the old one, and ends the old tokens" with scenarios 
     changed = ann.post("/password", guess.replace("a wild guess", "ann password"))
     expect ann.get("/repairs").status() == 401
     expect anonymous().with_login(changed).get("/repairs").status() == 200
+  })
+}
+
+test "a token lasts 30 days, however much it's used" with scenarios {
+  with_server(() => {
+    (busy, idle) = (sign_up("ann"), sign_up("bo"))
+    for _ in 0..30 {
+      move_clock(day - hour / 30)
+      expect busy.get("/repairs").status() == 200
+    }
+
+    expect idle.get("/repairs").status() == 200
+    move_clock(hour * 2)
+    expect busy.get("/repairs").status() == 401 and idle.get("/repairs").status() == 401
   })
 }

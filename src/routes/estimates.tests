@@ -103,3 +103,20 @@ test "an owner never accepts a revision that arrives as they answer" with scenar
     expect seen.text_at("estimates.1.status") == "awaiting_answer"
   })
 }
+
+test "of a yes and a no that arrive together, the one that's acknowledged is kept" with scenarios {
+  with_server(() => {
+    (ann, walt) = (sign_up("ann"), hire("walt"))
+    repair = open_repair(walt, "ann")
+    _ = quote(walt, repair, [("clean", 100)])
+    (yes, no) = simulate(only: [], () => {
+      tasks.all(() => outcome(accept(ann, repair, 1)), () => outcome(decline(ann, repair, 1)))
+    })
+
+    expect (yes, no, ann.get(repair).text_at("estimates.0.status")) is (
+      "200",
+      "409 already_answered",
+      "accepted",
+    ) | ("409 already_answered", "200", "declined")
+  })
+}

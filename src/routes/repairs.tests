@@ -100,6 +100,8 @@ test "a closed repair takes no more changes" with scenarios {
       shop.charge(walt, repair, "clean", 1),
       shop.void(walt, repair, 1),
       shop.remove(walt, repair, "crown"),
+      shop.consent(ann, repair, 1, true),
+      shop.give_back(walt, repair, 1),
       shop.close(walt, repair, "canceled"),
     ]
 

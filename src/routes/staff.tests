@@ -1,3 +1,4 @@
+import tasks
 import server/scenarios
 import ../shop { hire, manager, open_repair, sign_up, with_server }
 
@@ -11,6 +12,7 @@ test "only the manager appoints and dismisses watchmakers" with scenarios {
 
     expect manager().put("/watchmakers/nobody", "").status() == 404
     expect manager().delete("/watchmakers/meg").status() == 403
+    expect manager().put("/watchmakers/meg", "").status() == 403
   })
 }
 
@@ -21,5 +23,34 @@ test "a dismissed watchmaker loses the shop's repairs at once, and keeps their o
     expect manager().delete("/watchmakers/walt").status() == 204
     expect walt.get(anns).status() == 404 and walt.get(walts).status() == 200
     expect walt.post("/repairs", `{"customer":"ann","watch":"Omega"}`).status() == 403
+  })
+}
+
+test "a dismissed watchmaker can't get an old reply by repeating its request" with scenarios {
+  with_server(() => {
+    (ann, walt) = (sign_up("ann"), hire("walt"))
+    repair = open_repair(walt, "ann")
+    retrying = walt.with_header("idempotency-key", "remove")
+    expect shop.remove(retrying, repair, "crown").status() == 201
+    expect manager().delete("/watchmakers/walt").status() == 204
+    expect shop.remove(retrying, repair, "crown").status() == 403
+    expect ann.get(repair).int_at("parts.size") == 1
+  })
+}
+
+test "an entry that races with its watchmaker's dismissal is saved or refused whole"
+    with scenarios {
+  with_server(() => {
+    (ann, walt, meg) = (sign_up("ann"), hire("walt"), manager())
+    repair = open_repair(walt, "ann")
+    (dismissal, removal) = simulate(only: [], () => {
+      tasks.all(
+        () => meg.delete("/watchmakers/walt").status(),
+        () => shop.remove(walt, repair, "crown").status(),
+      )
+    })
+
+    expect dismissal == 204
+    expect (removal, ann.get(repair).int_at("parts.size")) is (201, 1) | (403, 0)
   })
 }
