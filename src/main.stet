@@ -15,6 +15,7 @@ import server/private_rows
 import server/saved_state
 import ./access
 import ./privacy
+import ./record/repair { Repair }
 import ./roles
 import ./routes/accounts
 import ./routes/bill
@@ -27,6 +28,10 @@ import ./state { database }
 // A stored repair can only be read by its owner, a watchmaker or the store's rules. That takes this
 // claim and those in access.stet.
 claim never uses private_rows.read_as except [access.read_repair, state.State.rules]
+
+// An owner decides only by asking to, and never as a side effect of another request of theirs.
+claim never uses Repair.answer except [estimates.accept_estimate, estimates.decline_estimate]
+claim never uses Repair.set_consent except [parts.set_consent]
 
 fn add_routes(edit router: http.Router<Text>) {
   accounts.add_routes(edit router)
