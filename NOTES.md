@@ -24,9 +24,12 @@
 5. No other customer can see my repairs.
 6. The record is never lost or rewritten: an estimate, my answer to it, a charge and a removed part
    all stay on it, and a closed repair doesn't change.
+7. My answer or consent is taken whenever it's mine to give, and is recorded and shown as I gave it.
+8. Only a watchmaker opens a repair or records the shop's side of it.
+9. Each entry says who made it, and when.
 
 ## Other rules
-- Every watchmaker sees and may work on every repair. Each entry says who made it, and when.
+- Every watchmaker sees and may work on every repair.
 - A watchmaker may own a repair, and then answers for it as any owner does.
 - Someone else's repair gets 404, as if it didn't exist.
 - A revision is a whole estimate, and replaces the accepted one only when it's accepted. Until then,

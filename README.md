@@ -61,24 +61,56 @@ repair, and retrying it within a day won't record it twice.
 
 ## What's proved
 
+Of every stored repair, whichever route changes it:
+
 - Everything on a bill is on the latest accepted estimate, and neither the bill nor any item on it
-  goes past that estimate. With none accepted, there's no work. Work that fits is never refused by
-  these rules while the repair is open and has room.
+  goes past that estimate. With none accepted, there's no work.
+- A part is only kept with its owner's consent, and a closed repair has had every removed part
+  returned, kept or written off.
 - A repair starts with no answers or consents, and only a change made by its owner adds or alters one.
-- A part is only kept with its owner's consent. A repair closes exactly when it's asked to and every
-  removed part has been returned, kept or written off.
+- Only a watchmaker opens a repair, writes an estimate, records or voids work, removes or accounts
+  for a part, or closes the repair.
+- Each new entry has the id and name of the account that made the change, and that change's time.
 - No repair is removed or given to another owner. Its estimates, answers, charges and parts are
   never dropped or rewritten, apart from voiding a charge, and a closed repair never changes.
-- Only its owner or a watchmaker can read a stored repair.
-- The views that replies are built from have the true bill, each estimate's lines and total, and each
-  write-off's explanation.
 
-These trust the server library's sign-in and storage.
+Of each change to a repair:
 
-**Checked on every call:** only a watchmaker opens a repair or records the shop's side of it, and an
-explanation has at least one letter or digit.
+- The owner can always decline the newest estimate of an open repair if it's unanswered, and accept
+  it if it also covers the bill. They can always give or withdraw consent for a part that the shop
+  holds.
+- That decision is recorded as it was given, for the estimate or the part that they named, and decides
+  nothing else: a decline is a decline, and a withdrawn consent is withdrawn.
+- An estimate, a charge, a voiding, a removal, a part's fate or a closing is refused only for a
+  reason in SPEC.md or NOTES.md, and is otherwise recorded as it was sent.
 
-**Only tested:** that each route saves what it was sent, on the repair and for the customer that it
-names; the rest of each reply, and lists; accounts and appointing watchmakers; and that races,
-crashes, a full disk and retries neither lose an acknowledged change nor repeat one. Generated runs
-also compare the server with a plain model, and look for leaks between customers.
+These three are about the repair's own methods, and the values that each route passes to them. That a
+request gets that far, on the repair that it names, and that the result is then saved, is only tested.
+
+Of what people read:
+
+- Only its owner or a watchmaker can read a stored repair. When any other customer reads or changes a
+  repair by its id, the reply or the refusal is the same as if that one didn't exist. This covers
+  `record_for` and `changes.apply`, which those routes call. It says nothing of lists or of timing.
+- The view of a repair has every entry as it's stored, with its note, name and time: the true bill
+  and totals, each answer, charge and voiding, and each part's status, consent and explanation.
+- `agreed_estimate` is the latest accepted estimate. One is `awaiting_answer` exactly when the owner
+  could accept it, and `outdated` exactly when they could only decline it.
+
+The last two stop at the views. Which view a route sends, and its JSON, are only tested.
+
+All of these trust the server library's sign-in, roles and storage, and the machine's clock. They say
+nothing of a request that panics or runs out of time, memory or disk.
+
+**Checked by the compiler:** only the routes for an answer or a consent can record one. No code skips
+the store's proofs, acts for another account, or calls the library to set an account's password,
+rename it or delete it (package.stet).
+
+**Checked on every call:** an explanation has at least one letter or digit, and each text, price and
+estimate is within its limits.
+
+**Only tested:** what's named as such above; that a repair is opened for the customer named; lists,
+and that they give nothing away; accounts, tokens and appointing watchmakers; and that races, crashes,
+a full disk and retries neither lose an acknowledged change nor repeat one. Generated runs compare
+every repair and list, as each person reads it, with a plain model of a shop that has several
+customers and watchmakers. In those, a watchmaker may own a repair or be dismissed.
