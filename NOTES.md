@@ -24,7 +24,7 @@
 5. No other customer can see my repairs.
 6. The record is never lost or rewritten: an estimate, my answer to it, a charge and a removed part
    all stay on it, and a closed repair doesn't change.
-7. My answer or consent is taken whenever it's mine to give, and is recorded and shown as I gave it.
+7. A valid answer or consent of mine is never refused, and is recorded and shown as I gave it.
 8. Only a watchmaker opens a repair or records the shop's side of it.
 9. Each entry says who made it, and when.
 

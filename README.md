@@ -99,8 +99,8 @@ Of what people read:
 
 The last two stop at the views. Which view a route sends, and its JSON, are only tested.
 
-All of these trust the server library's sign-in, roles and storage, and the machine's clock. They say
-nothing of a request that panics or runs out of time, memory or disk.
+All of these trust the server library's sign-in, roles and storage, and the machine's clock. A valid
+request can still fail if it panics, or runs out of time, memory or disk.
 
 **Checked by the compiler:** only the routes for an answer or a consent can record one. No code skips
 the store's proofs, acts for another account, or calls the library to set an account's password,
