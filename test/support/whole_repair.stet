@@ -1,44 +1,15 @@
 // Takes one repair from start to end through the built server, on real sockets and files, with the
-// largest request for each route. Its scripts run in an empty folder, with the program's path in
-// PROGRAM, a free port in PORT, and its address in URL.
+// largest request for each route.
 import exec
 import json { Json }
-import settings
 import unix
 import web
+import ./built_server { sign_in, start }
 
-data Token is Json { token: Text }
 data Opened is Json { id: Text }
 data Line is Json { item: Text, kind: Text = "part", price_cents: Int }
 
-const password = "a long password"
 const top_price = 10_000_000_000
-
-// Starts the server, and waits until it says that it's ready.
-fn start() -> exec.Child {
-  program = settings.program("PROGRAM") else panic("PROGRAM isn't set")
-  options = exec.Start {
-    output: :pipe,
-    error: :inherit,
-    overrides: exec.any_environment(),
-    settings: [
-      exec.EnvVar { name: "MANAGER_NAME", value: "meg" },
-      exec.EnvVar { name: "MANAGER_PASSWORD", value: password },
-    ],
-  }
-
-  :started(server) = exec.start(program, options) else panic("the server didn't start")
-  if Exec.stream(server, :output)?.next() is none { panic("the server didn't start") }
-  server
-}
-
-fn sign_in(route: Url, name: Str) -> web.Client {
-  url = settings.url("URL") else panic("URL isn't set")
-  var client = web.Client { site: web.site(url) }
-  login = json.object().put("name", name).put("password", password).finish()
-  client.auth = web.bearer_from_secret(client.post_json<Token>(route, login).token, url)
-  client
-}
 
 // The items differ only at the end, which makes them the slowest to compare.
 fn longest_label(number: Int) -> Text { "é".repeat(98) + number.zero_pad(4) }
