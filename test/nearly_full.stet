@@ -34,21 +34,54 @@ fn remove_part(meg: web.Client, id: Str) {
   _ = meg.post("/repairs/{id}/parts", :json(`{"description":"crown"}`))
 }
 
-fn consent(ann: web.Client, id: Str, may_keep: Bool, key: Str) {
-  body = json.object().put("shop_may_keep", may_keep).finish()
-  request = web.Request { method: "PUT", headers: [("idempotency-key", key)], body: :json(body) }
-  _ = ann.request("/repairs/{id}/parts/1/consent", request)
+// All that an owner can send about a repair.
+table Decision | method: Str | entries: Str | action: Str | body: Str {
+  accept       | "POST"      | "estimates"  | "accept"    | `{}`
+  decline      | "POST"      | "estimates"  | "decline"   | `{}`
+  consent      | "PUT"       | "parts"      | "consent"   | `{"shop_may_keep":true}`
+  withdraw     | "PUT"       | "parts"      | "consent"   | `{"shop_may_keep":false}`
+}
+
+fn decide(ann: web.Client, id: Str, decision: Decision, has_key: Bool) -> Bool {
+  keyed: List<(Str, Str)> = [("idempotency-key", id)]
+  request = web.Request {
+    method: decision.method,
+    headers: if has_key { keyed } else { [] },
+    body: :json(decision.body),
+  }
+
+  sent = ann.send("/repairs/{id}/{decision.entries}/1/{decision.action}", request)
+  sent is :response(reply) and reply.status == 200
+}
+
+data Case { id: Text, decision: Decision, has_key: Bool }
+
+// Opens a repair that's ready for this decision.
+fn prepare(ann: web.Client, meg: web.Client, decision: Decision, has_key: Bool) -> Case {
+  id = open_repair(meg)
+  remove_part(meg, id)
+  is_ready = quote(meg, id) and (decision is not :withdraw or decide(ann, id, :consent, false))
+  if not is_ready { panic("the server is full already") }
+  Case { id, decision, has_key }
 }
 
 fn main() {
   var server = built_server.start([exec.EnvVar { name: "STET_MEMORY", value: "128M" }])
   (ann, meg) = (built_server.sign_in("/join", "ann"), built_server.sign_in("/login", "meg"))
-  id = open_repair(meg)
-  remove_part(meg, id)
-  consent(ann, id, true, "yes")
+  var cases = List<Case>()
+  for decision in Decision.all {
+    for has_key in [false, true] { cases.push(prepare(ann, meg, decision, has_key)) }
+  }
 
   fill_memory(meg)
-  remove_part(meg, id)
-  consent(ann, id, false, "no")
+  var refused = List<Case>()
+  for case in cases {
+    if not decide(ann, case.id, case.decision, case.has_key) { refused.push(case) }
+    remove_part(meg, case.id)
+  }
+
   _ = exec.stop(server, :kill, 0s)
+  if not refused.is_empty() {
+    panic("the shop's entries were taken, but not these: {refused}")
+  }
 }
