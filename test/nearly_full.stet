@@ -1,5 +1,6 @@
 // Fills the built server's memory until it refuses an estimate. It still takes the shop's small
-// entries then, so it has to take the owner's decisions too. A scene has no memory limit to reach.
+// entries then, so it has to take the owner's decisions too, and a withdrawal of consent for as
+// long as the shop could keep the part. A scene has no memory limit to reach.
 import exec
 import json { Json }
 import web
@@ -12,14 +13,17 @@ fn open_repair(meg: web.Client) -> Text {
   meg.post_json<Opened>("/repairs", `{"customer":"ann","watch":"Omega"}`).id
 }
 
-// Sends a long estimate. Returns false if the server has no room for it.
+// Returns false if the server has no room for it.
+fn add(meg: web.Client, path: Url, body: json.Whole) -> Bool {
+  match meg.send(path, web.Request { method: "POST", body: :json(body) }) {
+    :response(reply) if reply.status is 201 | 507 => reply.status == 201
+    else => panic("an entry was neither saved nor refused for lack of room")
+  }
+}
+
 fn quote(meg: web.Client, id: Str) -> Bool {
   lines = List.filled_by(100, at => Line { item: "x".repeat(190) + at.zero_pad(3) })
-  body = json.object().put("lines", lines).finish()
-  match meg.send("/repairs/{id}/estimates", web.Request { method: "POST", body: :json(body) }) {
-    :response(reply) if reply.status is 201 | 507 => reply.status == 201
-    else => panic("an estimate was neither saved nor refused for lack of room")
-  }
+  add(meg, "/repairs/{id}/estimates", json.object().put("lines", lines).finish())
 }
 
 fn fill_memory(meg: web.Client) {
@@ -43,7 +47,8 @@ table Decision | method: Str | entries: Str | action: Str | body: Str {
 }
 
 fn decide(ann: web.Client, id: Str, decision: Decision, has_key: Bool) -> Bool {
-  keyed: List<(Str, Str)> = [("idempotency-key", id)]
+  key = "{Random.below(1 << 60)}"
+  keyed: List<(Str, Str)> = [("idempotency-key", key)]
   request = web.Request {
     method: decision.method,
     headers: if has_key { keyed } else { [] },
@@ -65,6 +70,21 @@ fn prepare(ann: web.Client, meg: web.Client, decision: Decision, has_key: Bool) 
   Case { id, decision, has_key }
 }
 
+// The shop's small entries use up the reserve, while Ann keeps giving and withdrawing her consent.
+fn use_up_reserve(ann: web.Client, meg: web.Client, id: Str) {
+  opening = json.object().put("customer", "ann").put("watch", "x".repeat(200)).finish()
+  for _ in 0..1_000 {
+    has_room = every _ in 0..200 { add(meg, "/repairs", opening) }
+    if not (decide(ann, id, :consent, false) and decide(ann, id, :withdraw, true)) {
+      panic("Ann couldn't change her mind")
+    }
+
+    if not has_room { return }
+  }
+
+  panic("the reserve never ran out")
+}
+
 fn main() {
   var server = built_server.start([exec.EnvVar { name: "STET_MEMORY", value: "128M" }])
   (ann, meg) = (built_server.sign_in("/join", "ann"), built_server.sign_in("/login", "meg"))
@@ -73,6 +93,7 @@ fn main() {
     for has_key in [false, true] { cases.push(prepare(ann, meg, decision, has_key)) }
   }
 
+  wavering = prepare(ann, meg, :withdraw, true)
   fill_memory(meg)
   var refused = List<Case>()
   for case in cases {
@@ -80,8 +101,10 @@ fn main() {
     remove_part(meg, case.id)
   }
 
-  _ = exec.stop(server, :kill, 0s)
   if not refused.is_empty() {
     panic("the shop's entries were taken, but not these: {refused}")
   }
+
+  use_up_reserve(ann, meg, wavering.id)
+  _ = exec.stop(server, :kill, 0s)
 }
