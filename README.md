@@ -57,7 +57,8 @@ call $ann GET $repair
 
 A `?` marks an optional field. A refusal looks like `{"error":"over_estimate","message":"…"}`, and
 src/record/refusal.stet lists a repair's codes. Send an `idempotency-key` header with a change to a
-repair, and retrying it within a day won't record it twice.
+repair, and retrying it within a day won't record it twice. The exception is `shop_may_keep: false`,
+which takes effect each time that it's sent.
 
 ## What's proved
 
@@ -113,4 +114,5 @@ estimate is within its limits.
 and that they give nothing away; accounts, tokens and appointing watchmakers; and that races, crashes,
 a full disk and retries neither lose an acknowledged change nor repeat one. Generated runs compare
 every repair and list, as each person reads it, with a plain model of a shop that has several
-customers and watchmakers. In those, a watchmaker may own a repair or be dismissed.
+customers and watchmakers. In those, a watchmaker may own a repair or be dismissed. A script fills the
+server's memory, and checks that consent can be withdrawn for as long as the shop could keep the part.

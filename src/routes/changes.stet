@@ -9,6 +9,7 @@ import ../record/refusal { Refusal }
 import ../record/repair { Repair }
 import ../record/stamp { Stamp }
 import ../record/words { Explanation }
+import ../roles
 import ../state { State, database }
 
 // Clients count a repair's entries from 1, and the record counts them from 0.
@@ -25,10 +26,15 @@ pub inline fn change_repair(
   id: Str,
   change: pure fn(edit Repair, Stamp) -> Response fails Refusal,
 ) -> Response {
-  database.write(request, caller, (state, tx) => apply(edit state, tx, id, change))
+  database.write(request, caller, (state, tx) => {
+    // A nearly full store still takes staff's small changes. If it didn't take an owner's too, the
+    // shop could keep a part while they were unable to withdraw their consent.
+    if tx.role < roles.watchmaker { tx.allow_when_full() }
+    apply(edit state, tx, id, change)
+  })
 }
 
-// privacy.stet's proof covers this and not `change_repair`, so put any new logic here.
+// privacy.stet's proof covers this and not `change_repair`, so put whatever shapes a reply here.
 pub inline fn apply(
   edit state: State,
   tx: Tx,

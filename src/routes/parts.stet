@@ -1,6 +1,7 @@
 // The routes that account for the original parts taken out of a watch.
 import json { Json }
 import server/http { Created, Reply, Request, Response, SignedIn, Staff }
+import server/rules
 import server/verbs { Verbs }
 import ../record/part { Fate }
 import ../record/repair { Repair }
@@ -73,7 +74,10 @@ fn set_consent(
     at == number - 1 and shop_may_keep == new.shop_may_keep
   }
 
-  change_repair(caller, request, id, (repair, stamp) => {
+  // A no is safe to repeat. Without a key to store it needs no room, so a full server takes it.
+  by = rules.caller(caller)
+  author = if new.shop_may_keep { by } else { by.ignore_idempotency_key() }
+  change_repair(author, request, id, (repair, stamp) => {
     repair.set_consent(number - 1, new.shop_may_keep, stamp)
     http.json_of(200, views.of_part(repair, number - 1))
   })

@@ -75,3 +75,19 @@ test "the owner can withdraw consent until the shop has kept the part" with scen
     expect outcomes is ("200", "409 no_consent") | ("409 already_settled", "200")
   })
 }
+
+test "a late retry never gives back a consent that was withdrawn, and a no always counts"
+    with scenarios {
+  with_removed_part((ann, walt, repair) => {
+    yes = ann.with_header("idempotency-key", "yes")
+    no = ann.with_header("idempotency-key", "no")
+    expect consent(yes, repair, 1, true).status() == 200
+    expect consent(no, repair, 1, false).status() == 200
+    expect consent(yes, repair, 1, true).status() == 200
+    expect outcome(keep(walt, repair, 1)) == "409 no_consent"
+
+    expect consent(ann, repair, 1, true).status() == 200
+    expect consent(no, repair, 1, false).status() == 200
+    expect outcome(keep(walt, repair, 1)) == "409 no_consent"
+  })
+}
