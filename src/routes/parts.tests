@@ -91,3 +91,11 @@ test "a late retry never gives back a consent that was withdrawn, and a no alway
     expect outcome(keep(walt, repair, 1)) == "409 no_consent"
   })
 }
+
+test "an owner can't have their repair saved over and over without end" with scenarios {
+  set_time_limit(120s)
+  with_removed_part((ann, _, repair) => {
+    statuses = List.filled_by(2_100, _ => consent(ann, repair, 1, true).status())
+    expect statuses.count(status => status == 200) == 2_000 and statuses.last() == 429
+  })
+}
