@@ -92,10 +92,31 @@ test "a late retry never gives back a consent that was withdrawn, and a no alway
   })
 }
 
-test "an owner can't have their repair saved over and over without end" with scenarios {
+// Ann sends all that an owner can, by turns with two tokens and to two repairs.
+test "however an owner goes about it, they can't have their repairs saved without end"
+    with scenarios {
   set_time_limit(120s)
-  with_removed_part((ann, _, repair) => {
-    statuses = List.filled_by(2_100, _ => consent(ann, repair, 1, true).status())
-    expect statuses.count(status => status == 200) == 2_000 and statuses.last() == 429
+  (first, second) = each((true, true), (false, false), (true, false))
+  with_removed_part((ann, walt, repair) => {
+    other = open_repair(walt, "ann")
+    _ = remove(walt, other, "dial")
+    for path in [repair, other] { _ = shop.quote(walt, path, [("clean", 200)]) }
+
+    clients = [ann, shop.log_in("ann")]
+    var saved = 0
+    for at in 0..1_100 {
+      client = clients[at % 2]
+      path = if at % 4 < 2 { repair } else { other }
+      replies = [
+        consent(client, path, 1, first),
+        consent(client.with_header("idempotency-key", "{at}"), path, 1, second),
+        shop.accept(client, path, 1),
+        shop.decline(client, path, 1),
+      ]
+
+      saved += replies.count(reply => reply.status() == 200)
+    }
+
+    expect saved == 2_000 + 2  // An answer to each estimate is the rest.
   })
 }
