@@ -24,7 +24,8 @@
 5. No other customer can see my repairs.
 6. The record is never lost or rewritten: an estimate, my answer to it, a charge and a removed part
    all stay on it, and a closed repair doesn't change.
-7. A valid answer or consent of mine is never refused, and is recorded and shown as I gave it.
+7. A valid answer or consent of mine is never refused, and is recorded and shown as I gave it. After a
+   flood of consents I may have to wait (below), but never to withdraw one.
 8. Only a watchmaker opens a repair or records the shop's side of it.
 9. Each entry says who made it, and when.
 
@@ -43,6 +44,8 @@
 - A removed part can be recorded without an accepted estimate, as when a watch is opened to inspect it.
 - Consent is for one part. The owner may change it until the part is settled, and only their latest
   word is kept. The shop still has to record that it kept the part.
+- An account may send 2,000 consents at once, yes or no, and then one a minute. Past that it gets 429
+  `too_often`, unless it's withdrawing a yes.
 - Returning, keeping or writing off a part is final. One that's put back in the watch is `returned`.
 - Nothing happens by the passing of time, and silence is never consent. A watchmaker may close a
   repair as `abandoned`, under the same rule for parts, so it stays open while the shop holds any.

@@ -87,6 +87,7 @@ Of each change to a repair:
 
 These three are about the repair's own methods, and the values that each route passes to them. That a
 request gets that far, on the repair that it names, and that the result is then saved, is only tested.
+So is the limit on a flood of consents (NOTES.md), and that it never holds up a withdrawal.
 
 Of what people read:
 

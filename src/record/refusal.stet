@@ -14,6 +14,7 @@ pub table Refusal      | status: u16 | message: Literal {
   already_voided       | 409         | "That work has been taken off the bill."
   already_settled      | 409         | "That part has been accounted for."
   no_consent           | 409         | "The owner hasn't consented to the shop keeping that part."
+  too_often            | 429         | "That's too many consents at once. Try again in a minute."
   parts_outstanding    | 409         | "A removed part hasn't been returned, kept or written off."
   closed               | 409         | "This repair is closed."
 }

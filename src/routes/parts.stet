@@ -1,9 +1,11 @@
 // The routes that account for the original parts taken out of a watch.
 import json { Json }
 import server/http { Created, Reply, Request, Response, SignedIn, Staff }
+import server/rate
 import server/rules
 import server/verbs { Verbs }
 import ../record/part { Fate }
+import ../record/refusal { Refusal }
 import ../record/repair { Repair }
 import ../record/words { Label }
 import ./changes { Number, Reason, change_repair }
@@ -63,6 +65,10 @@ fn settle(caller: Staff<Text>, request: Request, id: Str, at: Int, fate: Fate) -
 
 data NewConsent is Json { shop_may_keep: Bool }
 
+// Each consent saves its whole repair again, and is the only change that uses up none of a repair's
+// limits. This has room for every part of four full repairs at once.
+const consent_rate = rate.Rate { name: "consents", n: 1, per: 1m, burst: 2_000 }
+
 fn set_consent(
   caller: SignedIn<Text>,
   request: Request,
@@ -77,7 +83,13 @@ fn set_consent(
   // A no is safe to repeat. Without a key to store it needs no room, so a full server takes it.
   by = rules.caller(caller)
   author = if new.shop_may_keep { by } else { by.ignore_idempotency_key() }
+  is_within_rate = rate.spend(consent_rate, caller.id, 1)
   change_repair(author, request, id, (repair, stamp) => {
+    // A withdrawal can't wait, and there's at most one for each yes.
+    is_withdrawal =
+      not new.shop_may_keep and repair.parts.get(number - 1)?.consent?.shop_may_keep == true
+    if not is_within_rate and not is_withdrawal { fail Refusal.too_often }
+
     repair.set_consent(number - 1, new.shop_may_keep, stamp)
     http.json_of(200, views.of_part(repair, number - 1))
   })

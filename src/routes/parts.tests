@@ -120,3 +120,31 @@ test "however an owner goes about it, they can't have their repairs saved withou
     expect saved == 2_000 + 2  // An answer to each estimate is the rest.
   })
 }
+
+test "an owner gets 2,000 consents at once and then one a minute, and can always withdraw"
+    with scenarios {
+  set_time_limit(120s)
+  with_removed_part((ann, walt, repair) => {
+    for _ in 1..20 { _ = remove(walt, repair, "screw") }
+    for at in 0..2_000 {
+      expect consent(ann, repair, at % 20 + 1, true).status() == 200
+    }
+
+    expect outcome(consent(ann, repair, 1, true)) == "429 too_often"
+
+    for number in 1..=20 { expect consent(ann, repair, number, false).status() == 200 }
+    expect outcome(consent(ann, repair, 1, true)) == "429 too_often"
+    expect outcome(keep(walt, repair, 1)) == "409 no_consent"
+
+    // It doesn't hold up her answers, or anyone else.
+    _ = shop.quote(walt, repair, [("clean", 200)])
+    expect shop.decline(ann, repair, 1).status() == 200
+    (bo, bos) = (sign_up("bo"), open_repair(walt, "bo"))
+    _ = remove(walt, bos, "dial")
+    expect consent(bo, bos, 1, true).status() == 200
+
+    scenarios.wait(1m)
+    expect consent(ann, repair, 1, true).status() == 200
+    expect outcome(consent(ann, repair, 2, true)) == "429 too_often"
+  })
+}

@@ -40,7 +40,10 @@ fn finish(ann: web.Client, meg: web.Client, id: Str, entries: Int) {
   reason = json.object().put("explanation", longest_note()).finish()
   _ = meg.post("/repairs/{id}/work/1/void", :json(reason))
   consent = web.Request { method: "PUT", body: :json(`{"shop_may_keep":true}`) }
-  _ = ann.request("/repairs/{id}/parts/1/consent", consent)
+  for number in 1..=entries {
+    _ = ann.request("/repairs/{id}/parts/{number}/consent", consent)
+  }
+
   _ = meg.post("/repairs/{id}/parts/1/keep", :empty)
   _ = meg.post("/repairs/{id}/parts/2/return", :empty)
   for number in 3..=entries {
