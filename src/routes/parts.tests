@@ -28,6 +28,14 @@ test "a removed part is held by the shop until it's returned" with scenarios {
   })
 }
 
+test "a part can be named by its number alone, in any script's digits" with scenarios {
+  with_removed_part((_, walt, repair) => {
+    for number in ["401", "４０１", "٤٠١"] {
+      expect remove(walt, repair, number).text_at("description") == number
+    }
+  })
+}
+
 test "a write-off needs an explanation, which the owner reads" with scenarios {
   with_removed_part((ann, walt, repair) => {
     expect walt.post("{repair}/parts/1/write-off", `{}`).status() == 400
