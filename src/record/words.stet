@@ -19,8 +19,9 @@ const blank_letters: List<Char> = ['\u{115f}', '\u{1160}', '\u{3164}', '\u{ffa0}
 
 // Spaces, punctuation and invisible characters alone tell a reader nothing.
 pub fn is_readable(text: Str) -> Bool {
-  text.char_list()
-    .any(char => char.is_digit() or (unicode.is_letter(char) and not blank_letters.has(char)))
+  text.char_list().any(
+    char => unicode.is_digit(char) or (unicode.is_letter(char) and not blank_letters.has(char))
+  )
 }
 
 expect is_readable("Omega") and is_readable("321") and is_readable("竜頭")
