@@ -39,7 +39,7 @@ test "a part can be named by its number alone, in any script's digits" with scen
 test "a write-off needs an explanation, which the owner reads" with scenarios {
   with_removed_part((ann, walt, repair) => {
     expect walt.post("{repair}/parts/1/write-off", `{}`).status() == 400
-    for blank in ["", " \n", "...", "\u{200b}", "\u{3164}"] {
+    for blank in ["", " \n", "...", "\u{200b}", "\u{3164}", "\u{13441}"] {
       expect write_off(walt, repair, 1, blank).text_at("field") == "explanation"
     }
 
