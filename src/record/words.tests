@@ -1,0 +1,50 @@
+import json
+import server/scenarios
+import ../shop
+
+// The letters that Unicode names as a FILLER or a BLANK, and some characters that aren't letters.
+const blanks: List<Text> = [
+  "\u{115f}",
+  "\u{1160}",
+  "\u{3164}",
+  "\u{ffa0}",
+  "\u{13441}",
+  "\u{13442}",
+  " ",
+  "\n",
+  "\u{a0}",
+  "\u{200b}",
+  "\u{2800}",
+  "\u{fe0f}",
+]
+
+test "no route takes blanks alone for a name or an explanation, and each takes words among them"
+    with scenarios {
+  shop.with_server(() => {
+    (ann, meg) = (shop.sign_up("ann"), shop.manager())
+    for blank in blanks + [blanks.join("")] {
+      repair = shop.open_repair(meg, "ann")
+      _ = (shop.quote(meg, repair, [("clean", 1)]), shop.accept(ann, repair, 1))
+      _ = (shop.charge(meg, repair, "clean", 1), shop.remove(meg, repair, "crown"))
+      for (text, is_taken) in [(blank, false), ("{blank}Rust{blank}", true)] {
+        statuses = [
+          meg.post("/repairs", json.object().put("customer", "ann").put("watch", text).finish()),
+          shop.quote(meg, repair, [("clean", 1), (text, 1)]),
+          shop.remove(meg, repair, text),
+          shop.void(meg, repair, 1, text),
+          shop.write_off(meg, repair, 1, text),
+        ].map(reply => reply.status())
+        expect statuses == if is_taken { [201, 201, 201, 200, 200] } else { [400; 5] }
+      }
+    }
+  })
+}
+
+test "nothing that Unicode calls invisible or unprintable is readable" {
+  for code in 0..0x11_0000 {
+    char = Char.of(u32(code)) else continue
+    if unicode.is_default_ignorable(char) or not unicode.is_printable(char) {
+      expect not is_readable("{char}")
+    }
+  }
+}
