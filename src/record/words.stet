@@ -24,6 +24,16 @@ pub fn is_readable(text: Str) -> Bool {
   )
 }
 
+// What a request has to send. A stored type can't be narrowed, or an old record might not load, so
+// any stricter rule for words goes here.
+pub type NewLabel = Label where shows_words(it), "must have a letter or a digit"
+pub type NewExplanation = Explanation where shows_words(it), "must have a letter or a digit"
+
+// Two hieroglyphs are blanks too.
+pub fn shows_words(text: Str) -> Bool {
+  is_readable(text.replace("\u{13441}", "").replace("\u{13442}", ""))
+}
+
 expect is_readable("Omega") and is_readable("321") and is_readable("竜頭")
 expect not is_readable(each("", " \t\n", "-", "\u{a0}", "\u{200b}", "\u{3164}"))
 

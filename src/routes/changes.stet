@@ -8,7 +8,7 @@ import ../access
 import ../record/refusal { Refusal }
 import ../record/repair { Repair }
 import ../record/stamp { Stamp }
-import ../record/words { Explanation }
+import ../record/words { NewExplanation }
 import ../roles
 import ../state { State, database }
 
@@ -16,7 +16,7 @@ import ../state { State, database }
 pub type Number = Int where it >= 1
 
 // The body of a change that has to be explained to the owner.
-pub data Reason is Json { explanation: Explanation }
+pub data Reason is Json { explanation: NewExplanation }
 
 // Finds the repair, runs `change` on it with the caller's stamp, and saves it. That's one
 // transaction, so whatever `change` checks is still true when it's saved.

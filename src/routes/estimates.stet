@@ -4,7 +4,7 @@ import server/http { Created, Reply, Request, Response, SignedIn, Staff }
 import server/verbs { Verbs }
 import ../record/estimate { Decision, Lines }
 import ../record/repair { Repair }
-import ../record/words { Note }
+import ../record/words { Note, shows_words }
 import ./changes { Number, change_repair }
 import ./views
 
@@ -18,7 +18,10 @@ pub fn add_routes(edit router: http.Router<Text>) {
   router.write("POST /repairs/:id/estimates/:number/decline", decline_estimate)
 }
 
-data NewEstimate is Json { lines: Lines, note: Note = "" }
+type NewLines = Lines
+  where it.all(line => shows_words(line.item)), "must have a letter or a digit in each item"
+
+data NewEstimate is Json { lines: NewLines, note: Note = "" }
 
 fn write(caller: Staff<Text>, request: Request, id: Str, new: NewEstimate) -> Response {
   claim before Repair.write_estimate(_, lines, note, _) { lines == new.lines and note == new.note }

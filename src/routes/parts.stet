@@ -7,7 +7,7 @@ import server/verbs { Verbs }
 import ../record/part { Fate }
 import ../record/refusal { Refusal }
 import ../record/repair { Repair }
-import ../record/words { Label }
+import ../record/words { NewLabel }
 import ./changes { Number, Reason, change_repair }
 import ./views
 
@@ -19,7 +19,7 @@ pub fn add_routes(edit router: http.Router<Text>) {
   router.write("PUT /repairs/:id/parts/:number/consent", set_consent)
 }
 
-data NewPart is Json { description: Label }
+data NewPart is Json { description: NewLabel }
 
 fn record_removal(caller: Staff<Text>, request: Request, id: Str, new: NewPart) -> Response {
   claim before Repair.record_removal(_, description, _) { description == new.description }

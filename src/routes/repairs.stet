@@ -8,7 +8,7 @@ import server/verbs { Verbs }
 import ../access
 import ../record/repair { Closing, Outcome, Repair, Status }
 import ../record/stamp { Person }
-import ../record/words { Label, Note }
+import ../record/words { NewLabel, Note }
 import ../state { State, database }
 import ./changes { change_repair }
 import ./views
@@ -20,7 +20,7 @@ pub fn add_routes(edit router: http.Router<Text>) {
   router.write("POST /repairs/:id/close", close)
 }
 
-data NewRepair is Json { customer: Text, watch: Label }
+data NewRepair is Json { customer: Text, watch: NewLabel }
 
 fn open(caller: Staff<Text>, request: Request, new: NewRepair) -> Response {
   claim before Repair.new(_, watch, _) { watch == new.watch }
