@@ -104,9 +104,11 @@ The last two stop at the views. Which view a route sends, and its JSON, are only
 All of these trust the server library's sign-in, roles and storage, and the machine's clock. A valid
 request can still fail if it panics, or runs out of time, memory or disk.
 
-**Checked by the compiler:** only the routes for an answer or a consent can record one. No code skips
-the store's proofs, acts for another account, or calls the library to set an account's password,
-rename it or delete it (package.stet).
+**Checked by the compiler:** only the routes for an answer or a consent call the two methods that
+record one. That no other method does so too takes a claim on each, which today's all have. No code
+skips the store's proofs or acts for another account. The only calls that change an account are those
+for signing up, in and out, changing one's own password, setting a role and adding the manager. So
+none lets staff open, rename, shut, delete or sign in to someone's account (package.stet).
 
 **Checked on every call:** an explanation has at least one letter or digit, and each text, price and
 estimate is within its limits.

@@ -10,12 +10,13 @@ limits src/main.stet
   // The store's rules are proved for every change, and each is made for whoever signed in.
   nobody may use saved_state.Tx.skip_proof, saved_state.Tx.act_for
 
-  // Staff who could take over an account could consent in its name, and the record names them all.
-  nobody may use members.set_password, members.set_name
-  nobody may use members.remove_account, members.delete_account
+  // Staff who could open, take over or shut an account could decide in its name, or stop its owner
+  // from deciding, and the record names them all. So only the calls listed here may touch one.
+  nobody may use other opt-outs
+  nobody may use server/password_reset, server/api_keys, server/social_login
+  nobody may use server/members except members.login_in, members.sign_up_and_log_in, members.log_in_by_name, members.log_out, members.new_password, members.identify_caller, members.add_admin_from_env, members.as_staff, members.set_role, members.Members.get, members.Members.by_name, members.NewMember.to_member, members.Member.to_response
 
   // A role only changes with the manager's permission, from `access.as_manager`.
-  nobody may use members.allowed_by_app
   only src/access may use members.as_staff
 
   // This opens a stored repair without asking who for.
