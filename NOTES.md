@@ -3,16 +3,29 @@
 ## Open questions
 - **May one item cost more than its price, if the whole bill stays within the estimate?** The spec
   only limits the bill. The owner agreed to a price for each item, so this is refused too, and the
-  shop has to send a revision.
+  shop has to send a revision. The other reading would allow it.
 - **What if a revision leaves out, or underprices, work that's already on the bill?** Accepting it
   would put the bill past the latest accepted estimate. So it can't be written, and if the work was
-  recorded while it waited, it can't be accepted. The shop sends a new one.
+  recorded while it waited, it can't be accepted. The shop sends a new one. So a discount on work
+  that's done takes voiding the charge, and recording a lower one.
 - **How does a customer who has lost their password get back in?** Today they can't: staff who could
   reset a password could also consent in the customer's name. The shop can still return their parts
   and close the repair, and open another under a new account.
 - **Who checks that an account is the watch's real owner?** The watchmaker does, at the counter. The
   service can't tell if they name an account of their own, or if a part that they record as returned
-  or written off really was.
+  or written off really was. Names can look alike, such as "ann" with a Latin or a Cyrillic "a", and
+  the record shows only names. Should they be limited to one script, or should the owner claim a repair
+  with a code that they're given at the counter?
+- **What if a repair is opened for the wrong account?** It can be closed, but not moved or hidden, so
+  that account can read it for good. The alternative is to let the shop withdraw a blank one.
+- **How does a manager leave?** Starting with a new `MANAGER_NAME` adds another, but neither can
+  dismiss the other, so the first still reads and works on every repair. The alternative is a setting
+  that names the only manager.
+- **Should the record keep a consent that was later changed?** Only the owner's latest word on a part
+  is kept, so it doesn't show that they once agreed. Answers to estimates are all kept.
+- **Is 500 removed parts enough for one repair?** The 501st is refused, and doesn't stop the repair
+  from closing. A grand complication has more, if the shop lists each one that it takes out and puts
+  back. It would need a second repair, or a higher limit.
 
 ## Rules that must always hold
 1. I'm never billed for work that's missing from the latest estimate that I accepted, and an
@@ -49,9 +62,11 @@
 - Returning, keeping or writing off a part is final. One that's put back in the watch is `returned`.
 - Nothing happens by the passing of time, and silence is never consent. A watchmaker may close a
   repair as `abandoned`, under the same rule for parts, so it stays open while the shop holds any.
-- Accounts can't be deleted, since the record names them. A name can't be an email address.
+- Accounts can't be deleted, since the record names them. Nobody can sign up under an email address.
 - A token lasts 30 days. A new password ends the account's other tokens.
 - Money is whole cents in the shop's one currency, up to 10,000,000,000 for a line. Any tax is part
   of the price.
 - A repair holds 50 estimates of 100 lines, 500 charges (voided ones too) and 500 parts. The name of
   a watch, an item or a part has up to 200 bytes, and a note or an explanation 1,000.
+- Such a name, or an explanation, needs a letter or a digit, of any script, that isn't a blank. Whether
+  it makes sense isn't checked: "x" is taken.

@@ -12,6 +12,9 @@ It listens on `HOST` and `PORT` (127.0.0.1:8080), and keeps its data in the fold
 The first start creates the manager, who is a watchmaker and appoints the others. Anyone can sign up
 as a customer. Signing up or logging in returns a bearer token.
 
+After the first start, set `DATA_THERE=1`, so that it refuses to start if that folder is missing, and
+doesn't begin again with no records. It speaks plain HTTP, and makes no backups itself.
+
 A whole repair, in another shell:
 
 ```sh
