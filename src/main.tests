@@ -59,6 +59,7 @@ test "no sequence of requests breaks a rule" (seed: request_search.Seed) with sc
 // This runs in two worlds, and Ann has a repair in only one. It fails if any route then answers Bo
 // or a stranger differently.
 test "no other customer can tell that Ann has a repair" with scenarios {
+  set_time_limit(120s)
   two_worlds.run(with_server, worlds => {
     (ann, bo) = (sign_up("ann"), set_up_customer("bo").people[0])
     meg = manager()
