@@ -1,10 +1,39 @@
 // Steps that the scenes share. A scene runs the real server on a simulated network, disk and clock.
 import json
-import server/scenarios { Reply, TestClient, anonymous, as_user }
+import server/members
+import server/saved_state
+import server/scenarios { Reply, TestClient, anonymous, as_user, start }
 import ./main
+import ./state { database }
 
 pub fn with_server(scene: fn()) {
   scenarios.run(main.main, settings: ["MANAGER_NAME=meg", "MANAGER_PASSWORD=meg password"], scene)
+}
+
+// Adds the manager in the settings as the first releases did, which gave every one of them role 2.
+fn first_release(_program: Str) -> u8 {
+  {
+    with saved_state.Store = database.open() {
+      members.add_admin_from_env("MANAGER_NAME", "MANAGER_PASSWORD", database, role: 2)
+    }
+  } catch _ {
+    return 1
+  }
+
+  0
+}
+
+// Runs the scene on data that one of the first releases wrote, with these managers.
+pub fn with_old_managers(names: [Text], scene: fn()) {
+  scenarios.run(main.main, autostart: false, other_programs: first_release, () => {
+    for name in names {
+      settings = "DATA=data MANAGER_NAME={name} 'MANAGER_PASSWORD={name} password'"
+      expect scenarios.run_command(settings, program: "first_release").exit_code == 0
+    }
+
+    start([])
+    scene()
+  })
 }
 
 fn login_for(name: Str) -> Text {
@@ -20,6 +49,16 @@ pub fn log_in(name: Str) -> TestClient {
 }
 
 pub fn manager() -> TestClient { log_in("meg") }
+
+// Restarts the server with this name in its settings for a manager, and logs them in.
+pub fn start_as(name: Str) -> TestClient {
+  start(["MANAGER_NAME={name}", "MANAGER_PASSWORD={name} password"])
+  log_in(name)
+}
+
+pub fn appoint(client: TestClient, name: Str) -> Reply { client.put("/watchmakers/{name}", "") }
+
+pub fn dismiss(client: TestClient, name: Str) -> Reply { client.delete("/watchmakers/{name}") }
 
 pub fn hire(name: Str) -> TestClient {
   watchmaker = sign_up(name)
