@@ -18,9 +18,6 @@
   with a code that they're given at the counter?
 - **What if a repair is opened for the wrong account?** It can be closed, but not moved or hidden, so
   that account can read it for good. The alternative is to let the shop withdraw a blank one.
-- **How does a manager leave?** Starting with a new `MANAGER_NAME` adds another, but neither can
-  dismiss the other, so the first still reads and works on every repair. The alternative is a setting
-  that names the only manager.
 - **Should the record keep a consent that was later changed?** Only the owner's latest word on a part
   is kept, so it doesn't show that they once agreed. Answers to estimates are all kept.
 - **Is 500 removed parts enough for one repair?** The 501st is refused, and doesn't stop the repair
@@ -41,8 +38,21 @@
    flood of consents I may have to wait (below), but never to withdraw one.
 8. Only a watchmaker opens a repair or records the shop's side of it.
 9. Each entry says who made it, and when.
+10. A manager who has been dismissed can do nothing that a customer can't, unless a manager appoints
+    them as a watchmaker.
+11. Nobody can dismiss or demote the manager who was added last, so the shop always has one.
+12. No request makes anyone a manager, and a change of managers changes no repair.
 
 ## Other rules
+- A manager may dismiss any manager who was added before them, or make them a plain watchmaker.
+  Changing their own standing, or a later manager's, gets 403 `outranked`.
+- A change of standing applies from that person's next request, with the tokens that they have. They
+  keep their account, their password and their own repairs, and their past entries still name them.
+- Only the settings at a start add a manager, and only under a name that no account has. That dismisses
+  nobody. A start under an existing account's name changes nobody's standing or password.
+- Managers from the first releases, which kept no order, count as added at the same time. None of them
+  can dismiss another, and any later one can dismiss them all.
+- A login's `role` is 0 for a customer, 1 for a watchmaker, and any higher number for a manager.
 - Every watchmaker sees and may work on every repair.
 - A watchmaker may own a repair, and then answers for it as any owner does.
 - Someone else's repair gets 404, as if it didn't exist.

@@ -1,5 +1,5 @@
 // Tests of how one manager takes over from another.
-import server/scenarios { anonymous, kill, start }
+import server/scenarios { TestClient, anonymous, kill, start }
 import ./shop { appoint, dismiss, log_in, outcome, sign_up, start_as, with_server }
 
 test "a shop replaces its manager, and then replaces her successor" with scenarios {
@@ -67,5 +67,151 @@ test "managers from the first releases are equals, and a new one can dismiss the
     otto = start_as("otto")
     expect outcome(dismiss(otto, "meg")) == "204"
     expect outcome(dismiss(otto, "nora")) == "204"
+  })
+}
+
+// The rest compares the server with a plain model of who may do what, which is written from
+// NOTES.md.
+
+// Ann owns the only repair, and nothing below ever names her.
+type Name = meg | nora | otto | walt
+
+// `added` is when, in the model's own count. It's 0 for those from the first releases.
+type Standing = customer | watchmaker | manager(added: Int)
+
+type Step =
+  | start_as(Name)
+  | sign_up(Name)
+  | appoint(by: Name, whom: Name)
+  | dismiss(by: Name, whom: Name)
+  | crash
+
+type Steps = List<Step> where it.size <= 16
+
+// The client keeps the first token that it got.
+type Account { client: TestClient, standing: Standing }
+
+type Staff { accounts: Map<Name, Account> = Map(), managers_added: Int = 0 }
+
+fn Staff.outcome_of_change(self, by: Standing, whom: Name) -> Str {
+  :manager(added) = by else return "403 forbidden"
+  match @accounts.get(whom)?.standing {
+    none => "404 not_found"
+    some(:manager(other_added)) if other_added >= added => "403 outranked"
+    else => "204"
+  }
+}
+
+// Sends the change, and checks its reply.
+fn Staff.change(edit self, by: Name, whom: Name, is_appointed: Bool) {
+  sender = @accounts.get(by) else return
+  expected = copy @outcome_of_change(sender.standing, whom)
+  reply = if is_appointed {
+    appoint(sender.client, whom.name)
+  } else {
+    dismiss(sender.client, whom.name)
+  }
+
+  expect outcome(reply) == expected
+  if expected == "204" and edit @accounts.get(whom) is some(account) {
+    account.standing = if is_appointed { :watchmaker } else { :customer }
+  }
+}
+
+fn Staff.take(edit self, step: Step) {
+  match step {
+    :start_as(name) => {
+      client = start_as(name.name)
+      if @accounts.has(name) { return }
+      @managers_added += 1
+      @accounts[name] = Account { client, standing: :manager(@managers_added) }
+    }
+    :sign_up(name) => {
+      if @accounts.has(name) { return }
+      @accounts[name] = Account { client: sign_up(name.name), standing: :customer }
+    }
+    :appoint(by, whom) => @change(by, whom, true)
+    :dismiss(by, whom) => @change(by, whom, false)
+    :crash => {
+      kill()
+      start([])
+    }
+  }
+}
+
+// Everyone tries to read Ann's repair, and to dismiss someone who has no account, which tells a
+// manager from the others and changes nothing.
+fn Staff.compare(self, repair: Str) {
+  var managers = 0
+  for _, account in @accounts {
+    (read, dismissal) =
+      (account.client.get(repair).status(), dismiss(account.client, "nobody").status())
+    match account.standing {
+      :customer => expect (read, dismissal) == (404, 403)
+      :watchmaker => expect (read, dismissal) == (200, 403)
+      :manager(_) => expect (read, dismissal) == (200, 404)
+    }
+
+    if dismissal == 404 { managers += 1 }
+  }
+
+  expect managers > 0
+}
+
+// Begins with `old_managers` from the first releases, and then a start under Meg's name.
+fn play(old_managers: [Name], steps: [Step]) {
+  shop.with_old_managers(old_managers.map(name => name.name), () => {
+    var model = Staff {}
+    for name in old_managers {
+      model.accounts[name] = Account { client: log_in(name.name), standing: :manager(0) }
+    }
+
+    model.take(:start_as(:meg))
+    ann = sign_up("ann")
+    repair = shop.open_repair(shop.manager(), "ann")
+    record = ann.get(repair).body
+    for step in steps {
+      model.take(step)
+      model.compare(repair)
+      expect ann.get(repair).body == record
+    }
+  })
+}
+
+type OldCount = Int where 0 <= it <= 2
+
+test "whoever is added, appointed or dismissed, each may do just what a plain model says" (
+  old_count: OldCount,
+  steps: Steps,
+) with scenarios {
+  set_time_limit(120s)
+  play(Name.all.first_items(old_count), steps)
+}
+
+// Random steps seldom have several managers at once, so this tries every pair of four.
+test "any manager can dismiss or demote each earlier one, and no other" with scenarios {
+  set_time_limit(120s)
+  (by, whom) = (each(Name.all), each(Name.all))
+  change = each(Step.appoint(by, whom), :dismiss(by, whom))
+  play(Name.all.first_items(each(0, 2)), Name.all.map(name => Step.start_as(name)) + [change])
+}
+
+// This finds the routes by itself, including any that are added.
+test "a dismissed manager gets what a customer gets from every route" with scenarios {
+  with_server(() => {
+    (meg, bo, _) = (shop.manager(), sign_up("bo"), sign_up("ann"))
+    repair = shop.open_repair(meg, "ann")
+    expect shop.quote(meg, repair, [("clean", 200)]).status() == 201
+    expect shop.remove(meg, repair, "dial").status() == 201
+    expect outcome(dismiss(start_as("nora"), "meg")) == "204"
+    for (method, pattern) in scenarios.served_routes() {
+      if pattern == "/logout" { continue }  // It would end the tokens, so it comes last.
+      path = pattern.replace("/repairs/:id", repair).replace(":number", "1").replace(":name", "ann")
+      body = if path.ends_with("/consent") { `{"shop_may_keep":true}` } else { "" }
+      (hers, his) = (meg.call(method, path, body), bo.call(method, path, body))
+      expect (hers.status(), hers.body) == (his.status(), his.body)
+    }
+
+    expect meg.post("/logout", "").status() == bo.post("/logout", "").status()
   })
 }
