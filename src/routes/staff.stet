@@ -1,4 +1,4 @@
-// The manager says which members are watchmakers.
+// A manager says which members are watchmakers, and may dismiss or demote any earlier manager.
 import error
 import server/http { Request, Response, Staff }
 import server/members
