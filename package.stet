@@ -14,7 +14,7 @@ limits src/main.stet
   // from deciding, and the record names them all. So only the calls listed here may touch one.
   nobody may use other opt-outs
   nobody may use server/password_reset, server/api_keys, server/social_login
-  nobody may use server/members except members.login_in, members.sign_up_and_log_in, members.log_in_by_name, members.log_out, members.new_password, members.identify_caller, members.add_admin_from_env, members.as_staff, members.set_role, members.Members.get, members.Members.by_name, members.Members.list, members.NewMember.to_member, members.Member.to_response
+  nobody may use server/members except members.login_in, members.sign_up_and_log_in, members.log_in_by_name, members.log_out, members.new_password, members.identify_caller, members.add_admin_from_env, members.as_staff, members.set_role, members.Members.get, members.Members.by_name, members.Members.list, members.Members.new_roles, members.NewMember.to_member, members.Member.to_response
 
   // A role only changes with the manager's permission, from `access.as_manager`.
   only src/access may use members.as_staff

@@ -33,6 +33,9 @@ claim never uses private_rows.read_as except [access.read_repair, state.State.ru
 claim never uses Repair.answer except [estimates.accept_estimate, estimates.decline_estimate]
 claim never uses Repair.set_consent except [parts.set_consent]
 
+// Only the settings at a start make anyone a manager.
+claim before members.set_role(_, _, role, _, _) { role < roles.manager }
+
 fn add_routes(edit router: http.Router<Text>) {
   accounts.add_routes(edit router)
   staff.add_routes(edit router)

@@ -83,6 +83,15 @@ pub State is saved_state.Stored {
 
     kept_stamps = tx.keeps_rule("each entry says who made it, and when", is_stamped)
     proved require kept_stamps
+
+    // These two are only checked, since a proof doesn't know that a change begins with no roles
+    // set. The role that the settings give a new manager isn't among them.
+    makes_no_manager = tx.members.new_roles().all(new => new.role < roles.manager)
+    tx.guard_rule("no request makes anyone a manager", makes_no_manager)
+
+    leaves_repairs =
+      tx.members.new_roles().is_empty() or repairs.all_changes(before.repairs, (_, _, _) => false)
+    tx.guard_rule("a change of staff changes no repair", leaves_repairs)
   }
 }
 

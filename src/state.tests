@@ -1,6 +1,7 @@
 // These tests break each rule in `State.rules` on purpose. The routes never do, so nothing else
 // would notice if a rule were weakened or removed. Each names the rule that refuses it, so that
 // another can't cover for that one.
+import server/members
 import ./record/estimate { Line }
 import ./record/repair { Closing }
 import ./record/samples { answered, by, charged, quoted, repair_of, settled, with_part_out }
@@ -13,6 +14,8 @@ const never_rewritten = "the record is never rewritten"
 const owner_only = "nobody decides for the owner"
 const shop_only = "only a watchmaker records the shop's side"
 const true_stamps = "each entry says who made it, and when"
+const no_new_manager = "no request makes anyone a manager"
+const staff_alone = "a change of staff changes no repair"
 
 // Returns the first rule that stops `user` replacing a stored repair. Walt is the only watchmaker.
 fn verdict(user: Str, was: Repair?, now: Repair?) -> Text {
@@ -190,4 +193,28 @@ test "no entry is stamped again later, apart from a consent that's given again" 
   (_, was) = with_entry(entry, Stamp { ..by(user), at: Moment.epoch() - 1ms })
   (_, now) = with_entry(entry, by(user))
   expect verdict(user, was, now) == if entry is :consent { allowed } else { never_rewritten }
+}
+
+// Returns the first rule that stops a manager giving Bo this role, as they change a repair to
+// `now`.
+fn verdict_on_role(role: Int, now: Repair? = none) -> Text {
+  var before = State {}
+  before.repairs.put("1", Private("ann", repair_of("ann")))
+  var after = copy before
+  if now is some(repair) { after.repairs.put("1", Private("ann", repair)) }
+
+  var tx = saved_state.fake_tx("walt", Moment.epoch(), roles.manager + 1)
+  bo = members.add_account(edit tx, "bo", members.no_password(), database)
+  members.set_role(edit tx, bo.id, role, members.allowed_by_app(), database)
+  saved_state.run_rules(before, after, edit tx)
+  if tx.broken_rule is some(rule) { "{rule.text()}" } else { allowed }
+}
+
+test "no request makes anyone a manager" {
+  expect verdict_on_role(each(roles.customer, roles.watchmaker)) == allowed
+  expect verdict_on_role(roles.manager + each(0, 1)) == no_new_manager
+}
+
+test "a change of staff changes no repair" {
+  expect verdict_on_role(each(roles.customer, roles.watchmaker), quoted()) == staff_alone
 }

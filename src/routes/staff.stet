@@ -21,7 +21,9 @@ fn dismiss(caller: Staff<Text>, request: Request, name: Str) -> Response {
   set_role(caller, request, name, roles.customer)
 }
 
-fn set_role(caller: Staff<Text>, request: Request, name: Str, role: Int) -> Response {
+type GivenRole = Int where roles.customer <= it <= roles.watchmaker
+
+fn set_role(caller: Staff<Text>, request: Request, name: Str, role: GivenRole) -> Response {
   permission = access.as_manager(caller)
   database.write(request, caller, (_, tx) => {
     member = error.found(tx.members.by_name(name))
