@@ -10,7 +10,8 @@ type Position = Int where 0 <= it <= 1
 type Disposal = returned | kept | written_off
 type Ending = completed | canceled | abandoned
 
-// Each owns a repair. Walt starts as a watchmaker, and Meg, the manager, always is one.
+// Each owns a repair. Walt starts as a watchmaker, and the manager, who at first is Meg, always is
+// one.
 type Member = ann | bo | walt
 
 // Those up to `close` are taken on the repair that was last turned to.
@@ -28,6 +29,7 @@ type Step =
   | hand_to(Member)
   | appoint(Member)
   | dismiss(Member)
+  | replace_manager
 
 type Steps = List<Step> where it.size <= 36
 
@@ -277,14 +279,14 @@ fn take_step(client: TestClient, edit record: Record, step: Step, words: Str) {
 }
 
 type Shop {
-  clients: List<TestClient>,  // each Member's, and then the manager's
+  clients: List<TestClient>,  // each Member's, and then each manager's, in order
   records: List<Record>,      // each Member's
   watchmakers: Set<Text>,
   owner: Member,           // whose repair is on the bench
   worker: Member = :walt,  // who takes the shop's steps, unless the manager has to
 }
 
-fn Shop.manager(self) -> TestClient { @clients[Member.all.size] }
+fn Shop.manager(self) -> TestClient { @clients[@clients.size - 1] }
 
 // Everyone who mustn't take a step on the repair tries to, before someone who may.
 fn Shop.work_on_repair(edit self, step: Step, words: Str) {
@@ -327,6 +329,14 @@ fn Shop.take(edit self, step: Step, words: Str) {
     :dismiss(member) => {
       expect @manager().delete("/watchmakers/{member}").status() == 204
       @watchmakers.retain(name => name != member.name)
+    }
+    :replace_manager => {
+      leaver = copy @manager().name
+      successor = shop.start_as("manager{@clients.size}")
+      expect shop.dismiss(successor, leaver).status() == 204
+      @watchmakers.retain(name => name != leaver)
+      @watchmakers.add(successor.name)
+      @clients.push(successor)
     }
     else => @work_on_repair(step, words)
   }
@@ -423,4 +433,10 @@ test "it agrees as a repair changes hands, and its owner joins and leaves the sh
   ]
 
   play(:walt, under_way + steps)
+}
+
+test "it agrees through a whole repair whose managers are replaced" with scenarios {
+  takeover: List<Step> = [:dismiss(:walt), :replace_manager]
+  ending: List<Step> = [:replace_manager, :settle(0, :written_off), :close(:completed)]
+  play(:ann, under_way + takeover + to_the_end + ending)
 }

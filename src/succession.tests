@@ -1,4 +1,5 @@
 // Tests of how one manager takes over from another.
+import tasks
 import server/scenarios { TestClient, anonymous, kill, start }
 import ./shop { appoint, dismiss, log_in, outcome, sign_up, start_as, with_server }
 
@@ -67,6 +68,80 @@ test "managers from the first releases are equals, and a new one can dismiss the
     otto = start_as("otto")
     expect outcome(dismiss(otto, "meg")) == "204"
     expect outcome(dismiss(otto, "nora")) == "204"
+  })
+}
+
+test "a manager can be dismissed whatever their name, and a start can't add one under a taken name"
+    with scenarios {
+  with_server(() => {
+    name = each("nora@example.com", "Nora Ann", "50%?#", "ノラ")
+    nora = start_as(name)
+    start(["MANAGER_NAME=MEG", "MANAGER_PASSWORD=another password"])
+    expect outcome(dismiss(shop.manager(), name.percent_encode())) == "403 outranked"
+    expect outcome(dismiss(start_as("otto"), name.percent_encode())) == "204"
+    expect dismiss(nora, "meg").status() == 403
+  })
+}
+
+test "a former manager can't repeat a change of staff, or finish one that's under way"
+    with scenarios {
+  with_server(() => {
+    (meg, bo, _) = (shop.manager(), sign_up("bo"), sign_up("walt"))
+    (repair, nora) = (shop.open_repair(meg, "walt"), start_as("nora"))
+    retrying = meg.with_header("idempotency-key", "appoint")
+    expect appoint(retrying, "walt").status() == 204
+
+    // The library drops a request that has waited for seconds, if its caller's role was lowered.
+    (delay, refusal) = each((900ms, "403 right_ended"), (10s, "503 unavailable"))
+    method = each("PUT", "DELETE")
+    (late, change) = tasks.all(
+      () => outcome(meg.with_slow_body(delay).put("/watchmakers/bo", `{"a":"slow body"}`)),
+      () => {
+        scenarios.wait(delay / 3)
+        nora.call(method, "/watchmakers/meg", "").status()
+      },
+    )
+
+    expect late == refusal and change == 204
+    expect bo.get(repair).status() == 404
+    expect appoint(retrying, "walt").status() == 403
+  })
+}
+
+test "three managers who all try to dismiss each other at once leave the newest" with scenarios {
+  with_server(() => {
+    (meg, nora, otto) = (shop.manager(), start_as("nora"), start_as("otto"))
+    (by_meg, by_nora, by_otto) = simulate(only: [], () => {
+      tasks.all(
+        () => dismiss(meg, "otto").status(),
+        () => dismiss(nora, "meg").status(),
+        () => dismiss(otto, "nora").status(),
+      )
+    })
+
+    // Only a manager gets as far as finding that there's no such account.
+    expect (by_meg, by_otto) == (403, 204)
+    expect (by_nora, dismiss(meg, "nobody").status()) is (204, 403) | (403, 404)
+    expect dismiss(nora, "nobody").status() == 403 and dismiss(otto, "nobody").status() == 404
+  })
+}
+
+// This runs many times, with a crash, a power loss, a full disk or a failed sync at each write.
+test "whatever fails as a shop replaces its manager, it can finish, and a dismissal lasts"
+    with scenarios {
+  set_time_limit(120s)
+  with_server(() => {
+    (meg, _) = (shop.manager(), sign_up("ann"))
+    repair = shop.open_repair(meg, "ann")
+    simulate(() => start(["MANAGER_NAME=nora", "MANAGER_PASSWORD=nora password"]))
+
+    nora = start_as("nora")
+    dismissal = simulate(() => dismiss(nora, "meg"))
+    if dismissal.end is not :status(204) { expect dismiss(nora, "meg").status() == 204 }
+
+    scenarios.power_loss()
+    _ = start_as("meg")
+    expect meg.get(repair).status() == 404 and nora.get(repair).status() == 200
   })
 }
 
