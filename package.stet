@@ -19,5 +19,8 @@ limits src/main.stet
   // A role only changes with the manager's permission, from `access.as_manager`.
   only src/access may use members.as_staff
 
+  // Only a start adds a manager.
+  only src/main may use members.add_admin_from_env
+
   // This opens a stored repair without asking who for.
   only src/state may use private_rows.Private.read_for_index
