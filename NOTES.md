@@ -1,28 +1,10 @@
 # Notes
 
 ## Open questions
-- **May one item cost more than its price, if the whole bill stays within the estimate?** The spec
-  only limits the bill. The owner agreed to a price for each item, so this is refused too, and the
-  shop has to send a revision. The other reading would allow it.
-- **What if a revision leaves out, or underprices, work that's already on the bill?** Accepting it
-  would put the bill past the latest accepted estimate. So it can't be written, and if the work was
-  recorded while it waited, it can't be accepted. The shop sends a new one. So a discount on work
-  that's done takes voiding the charge, and recording a lower one.
-- **How does a customer who has lost their password get back in?** Today they can't: staff who could
-  reset a password could also consent in the customer's name. The shop can still return their parts
-  and close the repair, and open another under a new account.
-- **Who checks that an account is the watch's real owner?** The watchmaker does, at the counter. The
-  service can't tell if they name an account of their own, or if a part that they record as returned
-  or written off really was. Names can look alike, such as "ann" with a Latin or a Cyrillic "a", and
-  the record shows only names. Should they be limited to one script, or should the owner claim a repair
-  with a code that they're given at the counter?
-- **What if a repair is opened for the wrong account?** It can be closed, but not moved or hidden, so
-  that account can read it for good. The alternative is to let the shop withdraw a blank one.
-- **Should the record keep a consent that was later changed?** Only the owner's latest word on a part
-  is kept, so it doesn't show that they once agreed. Answers to estimates are all kept.
-- **Is 500 removed parts enough for one repair?** The 501st is refused, and doesn't stop the repair
-  from closing. A grand complication has more, if the shop lists each one that it takes out and puts
-  back. It would need a second repair, or a higher limit.
+- **How does a new manager find the watchmakers whom the last one appointed?** They stay watchmakers
+  when that manager is dismissed, and no route lists the staff, so each has to be dismissed by a name
+  that the shop already knows. One who was appointed in secret, as with a stolen password, can go on
+  reading every repair. A list for managers, such as `GET /watchmakers`, would close that.
 
 ## Rules that must always hold
 1. I'm never billed for work that's missing from the latest estimate that I accepted, and an
@@ -56,27 +38,36 @@
 - Every watchmaker sees and may work on every repair.
 - A watchmaker may own a repair, and then answers for it as any owner does.
 - Someone else's repair gets 404, as if it didn't exist.
+- The watchmaker checks at the counter whose account it is. Names may be in any script, and may look
+  alike.
+- A repair opened for the wrong account is closed as `canceled`, and another is opened. It's never
+  moved or hidden.
 - A revision is a whole estimate, and replaces the accepted one only when it's accepted. Until then,
   and if it's declined, work goes on under the accepted one.
+- A revision has to cover what's already on the bill, or it can't be written or accepted. So a discount
+  on work that's done takes voiding the charge, and recording a lower one.
 - Only the newest estimate can be answered, and an answer is final. An unanswered one shows as
   `awaiting_answer`, `superseded` (by a newer one), `outdated` (it no longer covers the bill, and
   can only be declined) or `lapsed` (the repair closed).
 - Work names its item by the estimate's exact words, so an estimate can't list an item twice. An item
   may be charged in several entries, for less than its price, or not at all.
+- No item is charged past its own agreed price, even if the whole bill would be within the estimate.
 - Voiding takes a charge off the bill for good. It needs an explanation, and stays on the record.
 - A removed part can be recorded without an accepted estimate, as when a watch is opened to inspect it.
 - Consent is for one part. The owner may change it until the part is settled, and only their latest
   word is kept. The shop still has to record that it kept the part.
 - An account may send 2,000 consents at once, yes or no, and then one a minute. Past that it gets 429
   `too_often`, unless it's withdrawing a yes.
+- A repeated "no" takes effect each time, even under the same idempotency key.
 - Returning, keeping or writing off a part is final. One that's put back in the watch is `returned`.
 - Nothing happens by the passing of time, and silence is never consent. A watchmaker may close a
   repair as `abandoned`, under the same rule for parts, so it stays open while the shop holds any.
 - Accounts can't be deleted, since the record names them. Nobody can sign up under an email address.
 - A token lasts 30 days. A new password ends the account's other tokens.
+- Staff can't reset a customer's password, since they could then consent in that customer's name.
 - Money is whole cents in the shop's one currency, up to 10,000,000,000 for a line. Any tax is part
   of the price.
-- A repair holds 50 estimates of 100 lines, 500 charges (voided ones too) and 500 parts. The name of
-  a watch, an item or a part has up to 200 bytes, and a note or an explanation 1,000.
+- A repair holds 50 estimates of 100 lines, 500 charges (voided ones too) and 500 removed parts. The
+  name of a watch, an item or a part has up to 200 bytes, and a note or an explanation 1,000.
 - Such a name, or an explanation, needs a letter or a digit, of any script, that isn't a blank. Whether
   it makes sense isn't checked: "x" is taken.
