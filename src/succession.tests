@@ -83,6 +83,22 @@ test "a manager can be dismissed whatever their name, and a start can't add one 
   })
 }
 
+fn is_warned_by_start_as(name: Str) -> Bool {
+  since = scenarios.checkpoint()
+  _ = start_as(name)
+  since.was_logged("no working admin")
+}
+
+test "a start warns if its settings name an account that isn't a manager's, and only then"
+    with scenarios {
+  with_server(() => {
+    _ = shop.hire("walt")
+    for name in ["meg", "nora", "meg", "nora"] { expect not is_warned_by_start_as(name) }
+    expect dismiss(log_in("nora"), "meg").status() == 204
+    expect is_warned_by_start_as("meg") and is_warned_by_start_as("walt")
+  })
+}
+
 test "a former manager can't repeat a change of staff, or finish one that's under way"
     with scenarios {
   with_server(() => {
