@@ -50,6 +50,15 @@ fn sign_in(request: http.SignInRequest) -> auth.SignIn<Text> {
   members.identify_caller(request, database.members())
 }
 
+// Adds the manager whom the settings name. If an account has that name, the library adds nobody,
+// and only warns if that account is below `role`.
+fn add_manager() {
+  everyone = database.members()
+  is_taken = settings.text("MANAGER_NAME") is some(name) and everyone.by_name(name) is not none
+  role = if is_taken { roles.manager } else { roles.for_new_manager(everyone) }
+  members.add_admin_from_env("MANAGER_NAME", "MANAGER_PASSWORD", database, role)
+}
+
 pub fn main() {
   system.private_file_modes()  // so that this machine's other users can't read what it saves
   host = settings.host("HOST") else "127.0.0.1"
@@ -63,8 +72,7 @@ pub fn main() {
   // Check the settings first, since opening the data may upgrade it, and that can't be undone.
   http_config.validate(host)
   with saved_state.Store = database.open() {
-    role = roles.for_new_manager(database.members())
-    members.add_admin_from_env("MANAGER_NAME", "MANAGER_PASSWORD", database, role)
+    add_manager()
     cores.each(config.core_count(port), _ => {
       http.serve(
         host,
