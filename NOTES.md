@@ -1,10 +1,10 @@
 # Notes
 
 ## Open questions
-- **How does a new manager find the watchmakers whom the last one appointed?** They stay watchmakers
-  when that manager is dismissed, and no route lists the staff, so each has to be dismissed by a name
-  that the shop already knows. One who was appointed in secret, as with a stolen password, can go on
-  reading every repair. A list for managers, such as `GET /watchmakers`, would close that.
+- **Should it take a manager to leave money owing on a watch that has gone?** Today any watchmaker may
+  void or refund a payment after the handover. So one could record a payment that never came, hand the
+  watch over and void the payment, without a manager. Each step stays on the record in their name, and
+  the repair shows in `waiting=payment`.
 
 ## Rules that must always hold
 1. I'm never billed for work that's missing from the latest estimate that I accepted, and an
@@ -15,15 +15,20 @@
    consent, or written off with an explanation that I can read.
 5. No other customer can see my repairs.
 6. The record is never lost or rewritten: an estimate, my answer to it, a charge and a removed part
-   all stay on it, and a closed repair doesn't change.
+   all stay on it. So do a payment, a refund and a handover, though the first two can be voided.
+   Apart from those three, a closed repair doesn't change.
 7. A valid answer or consent of mine is never refused, and is recorded and shown as I gave it. After a
    flood of consents I may have to wait (below), but never to withdraw one.
-8. Only a watchmaker opens a repair or records the shop's side of it.
+8. Only a watchmaker opens a repair or records the shop's side of it, including money and the handover.
 9. Each entry says who made it, and when.
 10. A manager who has been dismissed can do nothing that a customer can't, unless a manager appoints
     them as a watchmaker.
 11. Nobody can dismiss or demote the manager who was added last, so the shop always has one.
 12. No request makes anyone a manager, and a change of managers changes no repair.
+13. No payment takes what I've paid past the estimate that I accepted, or past the bill once my repair
+    is closed, and what I've paid is never below zero.
+14. A watch is handed over once at most, only after closing, and never with money owing unless a manager
+    has explained why.
 
 ## Other rules
 - A manager may dismiss any manager who was added before them, or make them a plain watchmaker.
@@ -35,6 +40,7 @@
 - Managers from the first releases, which kept no order, count as added at the same time. None of them
   can dismiss another, and any later one can dismiss them all.
 - A login's `role` is 0 for a customer, 1 for a watchmaker, and any higher number for a manager.
+- Only a manager can list the staff. The list gives each one's `role`, as a login does.
 - Every watchmaker sees and may work on every repair.
 - A watchmaker may own a repair, and then answers for it as any owner does.
 - Someone else's repair gets 404, as if it didn't exist.
@@ -62,12 +68,23 @@
 - Returning, keeping or writing off a part is final. One that's put back in the watch is `returned`.
 - Nothing happens by the passing of time, and silence is never consent. A watchmaker may close a
   repair as `abandoned`, under the same rule for parts, so it stays open while the shop holds any.
+- What's been paid never holds up an estimate, an answer, closing, voiding a charge or voiding a refund,
+  even if that leaves the owner overpaid.
+- A refund may be for anything up to what's been paid, even if that leaves money owing.
+- A payment or a refund is voided as a charge is: for good, with an explanation, and staying listed.
+- A handover is refused with `not_closed`, `already_handed_over` or `balance_due`, in that order. A
+  refund that's due doesn't hold it up. It can't be undone, and keeps the balance of that moment.
+- A list's `customer` is matched as when opening a repair. An unknown name gives an empty list, and to a
+  customer every name but their own is unknown. A filter that's left empty filters nothing.
 - Accounts can't be deleted, since the record names them. Nobody can sign up under an email address.
 - A token lasts 30 days. A new password ends the account's other tokens.
 - Staff can't reset a customer's password, since they could then consent in that customer's name.
-- Money is whole cents in the shop's one currency, up to 10,000,000,000 for a line. Any tax is part
-  of the price.
-- A repair holds 50 estimates of 100 lines, 500 charges (voided ones too) and 500 removed parts. The
-  name of a watch, an item or a part has up to 200 bytes, and a note or an explanation 1,000.
+- Money is whole cents in the shop's one currency, up to 10,000,000,000 for a line, and from 1 to
+  1,000,000,000,000 for a payment or a refund. Any tax is part of the price.
+- A repair holds 50 estimates of 100 lines, 500 charges, 500 removed parts, and 200 payments and refunds
+  together. Voided entries count. One that's full of payments can still have them voided, and be handed
+  over.
+- The name of a watch, an item, a part or whoever collects the watch has up to 200 bytes, and a note or
+  an explanation 1,000.
 - Such a name, or an explanation, needs a letter or a digit, of any script, that isn't a blank. Whether
   it makes sense isn't checked: "x" is taken.
