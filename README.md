@@ -52,7 +52,7 @@ Do this when a manager leaves, or if their password is lost or stolen.
    account needs a second one to be the manager.
 3. As Nora, send `DELETE /watchmakers/meg`, which leaves Meg a customer from her next request. `PUT`
    keeps her on as a plain watchmaker. Until then, she's still a manager.
-4. Dismiss any watchmakers who should go too, since those whom she appointed stay.
+4. Read `GET /watchmakers`, and dismiss any who should go too, since those whom she appointed stay.
 
 A manager can dismiss any manager who was added before them, but never themselves or a later one.
 Managers from releases that kept no order can't dismiss each other, so add a new one to do it.
@@ -64,6 +64,7 @@ Managers from releases that kept no order can't dismiss each other, so add a new
 | `POST /join`, `POST /login` | anyone | `name`, `password` |
 | `POST /logout` | signed in | |
 | `POST /password` | signed in | `old_password`, `new_password` |
+| `GET /watchmakers` | manager | |
 | `PUT`, `DELETE /watchmakers/:name` | manager (not for themselves or a later one) | |
 | `POST /repairs` | watchmaker | `customer` (their account's name), `watch` |
 | `GET /repairs` | signed in | `?status=open` or `closed`, `limit`, `from` (the last page's `next`) |

@@ -46,10 +46,16 @@ pub fn find_repair(state: State, viewer: Viewer, id: Str) -> Repair {
   repair
 }
 
-pub fn as_manager(caller: http.Staff<Text>) -> members.Permission {
+pub fn check_manager(caller: http.Staff<Text>) {
   claim succeeds == (caller.role >= roles.manager)
 
   if caller.role < roles.manager { fail error.forbidden("Only the manager can do that.") }
+}
+
+pub fn as_manager(caller: http.Staff<Text>) -> members.Permission {
+  claim succeeds == (caller.role >= roles.manager)
+
+  check_manager(caller)
   members.as_staff(caller)
 }
 

@@ -60,6 +60,15 @@ pub fn appoint(client: TestClient, name: Str) -> Reply { client.put("/watchmaker
 
 pub fn dismiss(client: TestClient, name: Str) -> Reply { client.delete("/watchmakers/{name}") }
 
+data Watchmaker { name: Text, role: Int }
+data StaffList is json.Json { watchmakers: List<Watchmaker> }
+
+// The staff as this manager reads them, each with their role, in order of name.
+pub fn staff(client: TestClient) -> List<(Text, Int)> {
+  listed = json.decode_strict<StaffList>(client.get("/watchmakers").body).watchmakers
+  listed.map(watchmaker => (copy watchmaker.name, watchmaker.role)).sorted()
+}
+
 pub fn hire(name: Str) -> TestClient {
   watchmaker = sign_up(name)
   expect manager().put("/watchmakers/{name}", "").status() == 204

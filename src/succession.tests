@@ -231,8 +231,15 @@ fn Staff.take(edit self, step: Step) {
 }
 
 // Everyone tries to read Ann's repair, and to dismiss someone who has no account, which tells a
-// manager from the others and changes nothing.
+// manager from the others and changes nothing. They also try to list the staff.
 fn Staff.compare(self, repair: Str) {
+  var staff = List<(Text, Bool)>()
+  for name, account in @accounts {
+    if account.standing is not :customer {
+      staff.push((copy name.name, account.standing is :manager(_)))
+    }
+  }
+
   var managers = 0
   for _, account in @accounts {
     (read, dismissal) =
@@ -243,7 +250,13 @@ fn Staff.compare(self, repair: Str) {
       :manager(_) => expect (read, dismissal) == (200, 404)
     }
 
-    if dismissal == 404 { managers += 1 }
+    if dismissal == 404 {
+      managers += 1
+      expect shop.staff(account.client).map(((name, role)) => (copy name, role > 1))
+        == staff.sorted()
+    } else {
+      expect account.client.get("/watchmakers").status() == 403
+    }
   }
 
   expect managers > 0

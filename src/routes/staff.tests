@@ -16,6 +16,21 @@ test "only the manager appoints and dismisses watchmakers" with scenarios {
   })
 }
 
+test "only a manager lists the staff, and finds whoever the last one appointed" with scenarios {
+  with_server(() => {
+    (meg, walt, ann, _) = (manager(), hire("walt"), sign_up("ann"), sign_up("bo"))
+    expect shop.staff(meg) == [("meg", 2), ("walt", 1)]
+    for client in [walt, ann] { expect client.get("/watchmakers").status() == 403 }
+    expect scenarios.anonymous().get("/watchmakers").status() == 401
+
+    expect shop.appoint(meg, "bo").status() == 204
+    nora = shop.start_as("nora")
+    expect shop.dismiss(nora, "meg").status() == 204
+    expect shop.staff(nora) == [("bo", 1), ("nora", 3), ("walt", 1)]
+    expect meg.get("/watchmakers").status() == 403
+  })
+}
+
 test "a dismissed watchmaker loses the shop's repairs at once, and keeps their own" with scenarios {
   with_server(() => {
     (_, walt) = (sign_up("ann"), hire("walt"))
