@@ -21,6 +21,7 @@ import ./routes/accounts
 import ./routes/bill
 import ./routes/estimates
 import ./routes/parts
+import ./routes/payments
 import ./routes/repairs
 import ./routes/staff
 import ./state { database }
@@ -43,6 +44,7 @@ fn add_routes(edit router: http.Router<Text>) {
   estimates.add_routes(edit router)
   bill.add_routes(edit router)
   parts.add_routes(edit router)
+  payments.add_routes(edit router)
   router.health("/healthz", () => true)
 }
 

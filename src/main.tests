@@ -30,6 +30,7 @@ fn set_up_customer(name: Str) -> Customer {
   _ = shop.write_off(meg, repair, 2, "{name} rust")
   for number in [3, 4] { _ = shop.consent(owner, repair, number, true) }
   _ = shop.keep(meg, repair, 3)
+  _ = (shop.pay(meg, repair, 2, "other"), shop.refund(meg, repair, 1))
   _ = shop.close(meg, shop.open_repair(meg, name))
   Customer {
     people: [owner],
@@ -41,6 +42,7 @@ fn set_up_customer(name: Str) -> Customer {
       "POST /repairs/:id/estimates",
       "/repairs/:id/work/*",
       "POST /repairs/:id/parts/*",
+      "/repairs/:id/payments/*",
     ],
     leavers: [(spare, spare.new_request("POST", "/logout", ""))],
   }

@@ -8,6 +8,8 @@ type Item = clean | spring
 type Price = Int where 0 <= it <= 3
 type Position = Int where 0 <= it <= 1
 type Disposal = returned | kept | written_off
+type Sum = Int where 1 <= it <= 4
+type Way = cash | card | transfer | other
 type Ending = completed | canceled | abandoned
 
 // Each owns a repair. Walt starts as a watchmaker, and the manager, who at first is Meg, always is
@@ -23,6 +25,7 @@ type Step =
   | remove
   | consent(Position, Bool)
   | settle(Position, Disposal)
+  | pay(is_refund: Bool, cents: Sum, way: Way)
   | close(Ending)
   | crash
   | turn_to(Member)
@@ -41,11 +44,14 @@ data Record is Json {
   status: Text,
   opened: Signed,
   bill_cents: Int,
+  paid_cents: Int,
+  balance_cents: Int,
   closed: Ended? = none,
   agreed_estimate: Int? = none,
   estimates: List<Offer> = [],
   work: List<Charge> = [],
   parts: List<Removed> = [],
+  payments: List<Money> = [],
 }
 
 data Signed { by: Text, at: Moment }
@@ -85,6 +91,19 @@ data Removed {
 
 data Word { shop_may_keep: Bool, given: Signed }
 
+data Money {
+  number: Int,
+  kind: Text,
+  amount_cents: Int,
+  method: Text,
+  note: Text,
+  recorded: Signed,
+}
+
+fn kind_of(is_refund: Bool) -> Text {
+  if is_refund { "refund" } else { "payment" }
+}
+
 fn fits(charges: [Charge], lines: [Priced]) -> Bool {
   var left = Map.of(lines, line => (line.item, line.price_cents))
   for charge in charges.filter(charge => charge.voided is none) {
@@ -110,7 +129,7 @@ fn lines_of(clean: Price?, spring: Price?) -> List<Priced> {
 
 // Returns whether the step is allowed. `words` is its note, explanation or description.
 fn Record.apply(edit self, step: Step, words: Str, signed: Signed) -> Bool {
-  if @closed is not none { return false }
+  if @closed is not none and step is not :pay(_, _, _) { return false }
   match step {
     :quote(clean, spring) => {
       lines = lines_of(clean, spring)
@@ -162,6 +181,23 @@ fn Record.apply(edit self, step: Step, words: Str, signed: Signed) -> Bool {
       @parts[at].settled = signed
       if disposal is :written_off { @parts[at].explanation = words }
     }
+    :pay(is_refund, amount_cents, way) => {
+      agreed = @estimates.last_where(offer => offer.status == "accepted")?.total_cents else 0
+      limit = if @status == "open" { agreed } else { @bill_cents }
+      room = if is_refund { @paid_cents } else { limit - @paid_cents }
+      if amount_cents > room { return false }
+      (number, kind) = (@payments.size + 1, kind_of(is_refund))
+      @payments.push(Money {
+        number,
+        kind,
+        amount_cents,
+        method: way.name,
+        note: words,
+        recorded: signed,
+      })
+
+      @paid_cents += if is_refund { -amount_cents } else { amount_cents }
+    }
     :close(ending) => {
       if @parts.any(part => part.status == "held") { return false }
       @status = "closed"
@@ -170,6 +206,7 @@ fn Record.apply(edit self, step: Step, words: Str, signed: Signed) -> Bool {
     else => panic("that step isn't about a repair")
   }
 
+  @balance_cents = @bill_cents - @paid_cents
   for at in 0..@estimates.size {
     if @estimates[at].answered is none { @estimates[at].status = @unanswered_status(at) }
   }
@@ -185,7 +222,7 @@ fn Record.unanswered_status(self, at: Int) -> Text {
 
 // What a list shows of it.
 fn Record.summary(self) -> Record {
-  Record { ..self, agreed_estimate: none, estimates: [], work: [], parts: [] }
+  Record { ..self, agreed_estimate: none, estimates: [], work: [], parts: [], payments: [] }
 }
 
 fn Record.path(self) -> Text { "/repairs/{@id}" }
@@ -208,6 +245,11 @@ fn send(client: TestClient, record: Record, step: Step, words: Str) -> Reply {
     :settle(at, :returned) => shop.give_back(client, repair, at + 1)
     :settle(at, :kept) => shop.keep(client, repair, at + 1)
     :settle(at, :written_off) => shop.write_off(client, repair, at + 1, words)
+    :pay(is_refund, cents, way) => {
+      body =
+        noted.put("kind", kind_of(is_refund)).put("amount_cents", cents).put("method", way.name)
+      client.post("{repair}/payments", body.finish())
+    }
     :close(ending) => client.post("{repair}/close", noted.put("outcome", ending.name).finish())
     else => panic("that step isn't about a repair")
   }
@@ -222,6 +264,7 @@ table stamp_in_reply(step: Step) -> Str {
   :remove        => "removed"
   :consent(_, _) => "consent.given"
   :settle(_, _)  => "settled"
+  :pay(_, _, _)  => "recorded"
   else           => "closed.recorded"
 }
 
@@ -233,6 +276,7 @@ fn entry_in(seen: Reply, record: Record, step: Step) -> Text? {
     :void(at) => seen.json_at("work.{at}")
     :remove => seen.json_at("parts.{record.parts.size - 1}")
     :consent(at, _) | :settle(at, _) => seen.json_at("parts.{at}")
+    :pay(_, _, _) => seen.json_at("payments.{record.payments.size - 1}")
     else => none
   }
 }
@@ -259,6 +303,8 @@ fn open(watchmaker: TestClient, customer: Str) -> Record {
     status: "open",
     opened,
     bill_cents: 0,
+    paid_cents: 0,
+    balance_cents: 0,
   }
 
   expect json.decode_strict<Record>(reply.body) == record
@@ -439,4 +485,23 @@ test "it agrees through a whole repair whose managers are replaced" with scenari
   takeover: List<Step> = [:dismiss(:walt), :replace_manager]
   ending: List<Step> = [:replace_manager, :settle(0, :written_off), :close(:completed)]
   play(:ann, under_way + takeover + to_the_end + ending)
+}
+
+// These go on from `under_way`, through each limit on money before and after closing.
+const settling_up: List<Step> = [
+  :pay(false, 4, :card),
+  :pay(false, 2, :cash),
+  :answer(true, 0),
+  :pay(false, 1, :cash),
+  :settle(0, :returned),
+  :close(:completed),
+  :pay(true, 4, :transfer),
+  :pay(true, 1, :cash),
+  :pay(false, 2, :other),
+  :pay(false, 1, :other),
+  :crash,
+]
+
+test "it agrees as a repair is paid for, even a watchmaker's own" with scenarios {
+  play(each(Member.ann, :walt), under_way + settling_up)
 }

@@ -143,6 +143,24 @@ pub fn close(watchmaker: TestClient, repair: Str, ending: Str = "completed") -> 
   watchmaker.post("{repair}/close", json.object().put("outcome", ending).finish())
 }
 
+fn payment_body(kind: Str, cents: Int, method: Str) -> Text {
+  json.object().put("kind", kind).put("amount_cents", cents).put("method", method).finish()
+}
+
+pub fn pay(watchmaker: TestClient, repair: Str, cents: Int, method: Str = "cash") -> Reply {
+  watchmaker.post("{repair}/payments", payment_body("payment", cents, method))
+}
+
+pub fn refund(watchmaker: TestClient, repair: Str, cents: Int) -> Reply {
+  watchmaker.post("{repair}/payments", payment_body("refund", cents, "cash"))
+}
+
+// What's been paid, and the balance, as this client reads them.
+pub fn money(client: TestClient, repair: Str) -> (Int, Int) {
+  seen = client.get(repair)
+  (seen.int_at("paid_cents"), seen.int_at("balance_cents"))
+}
+
 // A reply's status, and its error code if it has one, as in "409 closed".
 pub fn outcome(reply: Reply) -> Text {
   if reply.status() < 400 {

@@ -52,6 +52,7 @@ pub State is saved_state.Stored {
         and added.estimates.is_empty()
         and added.parts.is_empty()
         and added.closed is none
+        and added.payments.is_empty()
     })
 
     kept_blank = tx.keeps_rule("a repair starts blank, under its owner's id", starts_blank)
@@ -74,6 +75,10 @@ pub State is saved_state.Stored {
 
     kept_shop_side = tx.keeps_rule("only a watchmaker records the shop's side", shop_records)
     proved require kept_shop_side
+
+    within_limit = all_edits(before, after, (was, now) => history.takes_no_overpayment(was, now))
+    kept_limit = tx.keeps_rule("no payment goes past the estimate or the final bill", within_limit)
+    proved require kept_limit
 
     // This doesn't call `access.stamp_of`, so that one slip can't be in both.
     name = tx.members.get(tx.user_id)?.name else ""

@@ -4,7 +4,9 @@
 import server/members
 import ./record/estimate { Line }
 import ./record/repair { Closing }
-import ./record/samples { answered, by, charged, quoted, repair_of, settled, with_part_out }
+import ./record/samples {
+  answered, by, charged, ended, paid, quoted, repair_of, settled, with_part_out,
+}
 
 const allowed = "allowed"
 const stays_put = "a repair is never removed, or given to someone else"
@@ -13,6 +15,7 @@ const opens_blank = "a repair starts blank, under its owner's id"
 const never_rewritten = "the record is never rewritten"
 const owner_only = "nobody decides for the owner"
 const shop_only = "only a watchmaker records the shop's side"
+const no_overpayment = "no payment goes past the estimate or the final bill"
 const true_stamps = "each entry says who made it, and when"
 const no_new_manager = "no request makes anyone a manager"
 const staff_alone = "a change of staff changes no repair"
@@ -130,7 +133,7 @@ test "only the owner gives or withdraws consent" {
   expect verdict("ann", consented, withdrawn) == never_rewritten
 }
 
-test "only a watchmaker closes a repair, and then it doesn't change" {
+test "only a watchmaker closes a repair, and then its estimates don't change" {
   closing = Closing { outcome: :completed, note: "", recorded: by("walt") }
   var closed = repair_of("ann"), closed_with_quote = quoted()
   closed.close(closing)
@@ -141,7 +144,61 @@ test "only a watchmaker closes a repair, and then it doesn't change" {
   expect verdict("walt", closed, closed_with_quote) == never_rewritten
 }
 
-type Entry = opening | estimate | answer | work | voiding | removal | consent | settlement | closing
+test "only a watchmaker records money, even after closing, and it's never rewritten" {
+  unpaid = each(charged(5), ended(charged(5)))
+  expect verdict("walt", unpaid, paid(unpaid, 2)) == allowed
+  expect verdict("ann", unpaid, paid(unpaid, 2)) == shop_only
+  expect verdict("walt", paid(unpaid, 2), unpaid) == never_rewritten
+  expect verdict("walt", paid(unpaid, 2), paid(unpaid, 3)) == never_rewritten
+}
+
+test "a payment doesn't let anything else onto a closed repair" {
+  var more = charged(5), ending = Closing { outcome: :completed, note: "", recorded: by("walt") }
+  match each("work", "voiding", "part", "ending") {
+    "work" => more.record_work("clean", 1, "", by("walt"))
+    "voiding" => more.void_work(0, "A slip.", by("walt"))
+    "part" => {
+      more.record_removal("crown", by("walt"))
+      more.settle_part(0, :returned, by("walt"))
+    }
+    else => ending.outcome = :canceled
+  }
+
+  more = paid(more, 1)
+  more.close(ending)
+  expect verdict("walt", ended(charged(5)), more) == never_rewritten
+}
+
+test "no payment goes past the accepted estimate, or the bill once it's closed" {
+  overpaid = ended(paid(charged(5), 7))
+  expect verdict("walt", ended(charged(5)), ended(paid(charged(5), 5))) == allowed
+  expect verdict("walt", ended(charged(5)), ended(paid(charged(5), 6))) == no_overpayment
+  expect verdict("walt", paid(charged(5), 7), overpaid) == allowed
+  expect verdict("walt", overpaid, paid(overpaid, 1, :refund)) == allowed
+
+  // Here a deposit of 200 arrives after Ann has accepted less.
+  var unpaid = answered(:accepted), prepaid = paid(answered(:accepted), 200)
+  price_cents = each(199, 200)
+  revision = Line { item: "clean", kind: :task, price_cents }
+  unpaid.write_estimate([revision], "", by("walt"))
+  prepaid.write_estimate([revision], "", by("walt"))
+  unpaid.answer(1, :accepted, by("ann"))
+  prepaid.answer(1, :accepted, by("ann"))
+  expect verdict("walt", unpaid, prepaid)
+    == if price_cents < 200 { no_overpayment } else { allowed }
+}
+
+type Entry =
+  | opening
+  | estimate
+  | answer
+  | work
+  | voiding
+  | removal
+  | consent
+  | settlement
+  | closing
+  | payment
 
 // Returns Ann's repair before and after it gets an entry with this stamp.
 fn with_entry(entry: Entry, stamp: Stamp) -> (Repair?, Repair) {
@@ -163,6 +220,7 @@ fn with_entry(entry: Entry, stamp: Stamp) -> (Repair?, Repair) {
     :consent => now.set_consent(0, true, stamp)
     :settlement => now.settle_part(0, :returned, stamp)
     :closing => now.close(Closing { outcome: :completed, note: "", recorded: stamp })
+    :payment => now.record_payment(:payment, 1, :cash, "", stamp)
   }
 
   (was, now)

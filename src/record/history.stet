@@ -6,14 +6,27 @@ import ./work { Work }
 
 // Returns whether everything that was on the record still is.
 pub fn is_kept(was: Repair, now: Repair) -> Bool {
-  if was.closed is not none { return now == was }
-
   now.owner == was.owner
     and now.watch == was.watch
     and now.opened == was.opened
     and keeps_estimates(was, now)
     and keeps_work(was, now)
     and keeps_parts(was, now)
+    and keeps_payments(was, now)
+    and (was.closed is none or stays_as_closed(was, now))
+}
+
+// Only money is recorded on a closed repair.
+fn stays_as_closed(was: Repair, now: Repair) -> Bool {
+  // A new field won't compile until it's listed here.
+  Repair { owner: _, watch: _, opened: _, estimates, agreed_at, work, parts, closed, payments: _ } =
+    now
+
+  estimates == was.estimates
+    and agreed_at == was.agreed_at
+    and work == was.work
+    and parts == was.parts
+    and closed == was.closed
 }
 
 fn keeps_estimates(was: Repair, now: Repair) -> Bool {
@@ -39,6 +52,34 @@ fn keeps_parts(was: Repair, now: Repair) -> Bool {
   }
 }
 
+fn keeps_payments(was: Repair, now: Repair) -> Bool {
+  was.payments.size <= now.payments.size
+    and every at in 0..was.payments.size { now.payments[at] == was.payments[at] }
+}
+
+// Returns whether what's been paid is within its limit, or there's no new payment. Other changes
+// may leave the owner overpaid.
+pub fn takes_no_overpayment(was: Repair, now: Repair) -> Bool {
+  limit = match (now.closed, now.agreed_at) {
+    (some(_), _) => bill_of(now)
+    (none, some(at)) => now.estimates[at].lines.sum(line => line.price_cents)
+    (none, none) => 0
+  }
+
+  (every at in was.payments.size..now.payments.size { now.payments[at].kind is :refund })
+    or paid_on(now) <= limit
+}
+
+fn bill_of(repair: Repair) -> Int {
+  repair.work.sum(entry => if entry.voided is none { entry.charge_cents } else { 0 })
+}
+
+fn paid_on(repair: Repair) -> Int {
+  repair.payments.sum(entry => {
+    if entry.kind is :refund { -entry.amount_cents } else { entry.amount_cents }
+  })
+}
+
 // Returns whether nothing was decided that's the owner's to decide.
 pub fn has_same_decisions(was: Repair, now: Repair) -> Bool {
   (every at in 0..now.estimates.size { now.estimates[at].answer == was.estimates.get(at)?.answer })
@@ -50,6 +91,7 @@ pub fn has_same_entries(was: Repair, now: Repair) -> Bool {
   now.closed == was.closed
     and now.estimates.size == was.estimates.size
     and now.work == was.work
+    and now.payments == was.payments
     and now.parts.size == was.parts.size
     and every at in 0..was.parts.size { now.parts[at].settled == was.parts[at].settled }
 }
@@ -60,6 +102,7 @@ pub fn is_stamped(was: Repair, now: Repair, stamp: Stamp) -> Bool {
   stamps_estimates(was, now, stamp)
     and stamps_work(was, now, stamp)
     and stamps_parts(was, now, stamp)
+    and stamps_payments(was, now, stamp)
     and (now.closed == was.closed or now.closed?.recorded == stamp)
 }
 
@@ -83,4 +126,8 @@ fn stamps_parts(was: Repair, now: Repair, stamp: Stamp) -> Bool {
       and (part.consent == was.parts.get(at)?.consent or part.consent?.given == stamp)
       and (part.settled == was.parts.get(at)?.settled or part.settled?.recorded == stamp)
   }
+}
+
+fn stamps_payments(was: Repair, now: Repair, stamp: Stamp) -> Bool {
+  every at, entry in now.payments { at < was.payments.size or entry.recorded == stamp }
 }

@@ -17,4 +17,6 @@ pub table Refusal      | status: u16 | message: Literal {
   too_often            | 429         | "That's too many consents at once. Try again in a minute."
   parts_outstanding    | 409         | "A removed part hasn't been returned, kept or written off."
   closed               | 409         | "This repair is closed."
+  overpayment          | 409         | "That's more than the accepted estimate, or the final bill, leaves to pay."
+  over_refund          | 409         | "That would take what's been paid below zero."
 }

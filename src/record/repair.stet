@@ -2,6 +2,7 @@
 import server/store
 import ./estimate { Answer, Cents, Decision, Estimate, Line, Lines }
 import ./part { Consent, Fate, Part, Settlement }
+import ./payment { Amount, Method, Payment, PaymentLog }
 import ./refusal { Refusal }
 import ./stamp { Person, Stamp }
 import ./words { Explanation, Label, Note }
@@ -25,6 +26,7 @@ pub type Repair {
   pub readonly work: WorkLog = [],
   pub readonly parts: List<Part> = [],
   pub readonly closed: Closing? = none,
+  pub readonly payments: PaymentLog = [],
 }
   // Nobody but the owner has answered an estimate.
   claim every estimate in @estimates {
@@ -84,6 +86,11 @@ pub type Repair {
     every part in @parts { part.settled is not none }
   }
 
+  // What's been paid is never below zero.
+  claim @payments.sum(entry => {
+    if entry.kind is :refund { -entry.amount_cents } else { entry.amount_cents }
+  }) >= 0
+
 pub Repair is store.Row
 pub Repair is Equal
 
@@ -104,6 +111,15 @@ pub fn Repair.bill(self) -> Int {
 
   @work.sum(entry => entry.billed())
 }
+
+pub fn Repair.paid(self) -> Int {
+  claim result == payment.net(@payments)
+
+  @payments.sum(entry => entry.paid())
+}
+
+// What the owner owes. It's negative if they've paid more than the bill.
+pub fn Repair.balance(self) -> Int { @bill() - @paid() }
 
 fn Repair.billed_for(self, item: Str) -> Int {
   @work.sum(entry => if entry.item == item { entry.billed() } else { 0 })
@@ -153,7 +169,7 @@ pub fn Repair.answer(edit self, at: Int, decision: Decision, take given: Stamp) 
 
   // The owner isn't held to anything else, and a decline leaves the agreement as it was.
   claim @agreed_at == if succeeds and decision is :accepted { some(at) } else { old @agreed_at }
-  claim @parts == old @parts and @work == old @work and @closed == old @closed
+  claim self == Repair { ..old self, estimates: @estimates, agreed_at: @agreed_at }
   claim @estimates.size == old @estimates.size and every other in 0..@estimates.size {
     (succeeds and other == at) or @estimates[other] == (old @estimates)[other]
   }
@@ -286,7 +302,7 @@ pub fn Repair.set_consent(edit self, at: Int, shop_may_keep: Bool, take given: S
   }
 
   // It's for that one part, and agrees to nothing else.
-  claim @estimates == old @estimates and @work == old @work and @closed == old @closed
+  claim self == Repair { ..old self, parts: @parts }
   claim @parts.size == old @parts.size and every other in 0..@parts.size {
     (succeeds and other == at) or @parts[other] == (old @parts)[other]
   }
@@ -334,4 +350,54 @@ pub fn Repair.close(edit self, take closing: Closing) {
   @check_open()
   if @parts.any(part => part.settled is none) { fail Refusal.parts_outstanding }
   @closed = closing
+}
+
+// Most people pay at collection, so this goes on after closing.
+pub fn Repair.record_payment(
+  edit self,
+  kind: payment.Kind,
+  amount_cents: Amount,
+  method: Method,
+  take note: Note,
+  take recorded: Stamp,
+) {
+  // Money is only refused past a limit, and each kind only has the limit that it moves towards.
+  claim succeeds
+    == (old @payments.size < 200
+      and if kind is :payment {
+        payment.net(old @payments) + amount_cents <= most_to_pay(old self)
+      } else {
+        amount_cents <= payment.net(old @payments)
+      })
+
+  claim if succeeds {
+    @payments
+      == old @payments
+        + [Payment { kind, amount_cents, method, note: old note, recorded: old recorded }]
+  }
+
+  claim self == Repair { ..old self, payments: @payments }
+
+  if @payments.size >= payment.max_entries { fail Refusal.record_full }
+  match kind {
+    :payment => if @paid() + amount_cents > @payment_limit() { fail Refusal.overpayment }
+    :refund => if amount_cents > @paid() { fail Refusal.over_refund }
+  }
+
+  @payments.push(Payment { kind, amount_cents, method, note, recorded })
+}
+
+fn Repair.payment_limit(self) -> Int {
+  if @closed is not none { return @bill() }
+  @estimates[@agreed_at else return 0].total()
+}
+
+spec fn most_to_pay(repair: Repair) -> Int {
+  if repair.closed is not none {
+    repair.work.sum(entry => if entry.voided is none { entry.charge_cents } else { 0 })
+  } else if repair.agreed_at is some(at) {
+    repair.estimates[at].lines.sum(line => line.price_cents)
+  } else {
+    0
+  }
 }

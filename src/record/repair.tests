@@ -1,4 +1,4 @@
-import ./samples { answered, by }
+import ./samples { answered, by, paid }
 
 test "a repair holds 500 charges and 500 parts, and can still be closed when it's full" {
   var repair = answered(:accepted)
@@ -12,4 +12,10 @@ test "a repair holds 500 charges and 500 parts, and can still be closed when it'
   expect repair.record_removal("screw", by("walt")) fails :record_full
   repair.close(Closing { outcome: :completed, note: "", recorded: by("walt") })
   expect repair.status() is :closed
+}
+
+test "a repair holds 200 payments and refunds together" {
+  var repair = answered(:accepted)
+  for _ in 0..100 { repair = paid(paid(repair, 2), 1, :refund) }
+  expect paid(repair, 1, each(payment.Kind.all)) fails :record_full
 }

@@ -1,9 +1,10 @@
 // Plain values for the tests that need no server.
 import ./estimate { Line }
-import ./repair { Repair }
+import ./repair { Closing, Repair }
 import ./stamp { Person, Stamp }
 import ./words
 import ./part
+import ./payment
 
 // The stamp of a fake change, which has no accounts to find a name in.
 pub fn by(id: Str) -> Stamp { Stamp { by: Person { id, name: "" }, at: Moment.epoch() } }
@@ -27,6 +28,16 @@ pub fn answered(decision: estimate.Decision) -> Repair {
 pub fn charged(cents: estimate.Cents) -> Repair {
   var repair = answered(:accepted)
   repair.record_work("clean", cents, "", by("walt"))
+  repair
+}
+
+pub fn paid(take repair: Repair, cents: payment.Amount, kind: payment.Kind = :payment) -> Repair {
+  repair.record_payment(kind, cents, :cash, "", by("walt"))
+  repair
+}
+
+pub fn ended(take repair: Repair) -> Repair {
+  repair.close(Closing { outcome: :completed, note: "", recorded: by("walt") })
   repair
 }
 

@@ -83,7 +83,7 @@ test "however a repair ends, it closes only once every part is accounted for" wi
   })
 }
 
-test "a closed repair takes no more changes" with scenarios {
+test "a closed repair takes no more estimates, answers, work or parts" with scenarios {
   with_server(() => {
     (ann, walt) = (sign_up("ann"), hire("walt"))
     repair = open_repair(walt, "ann")

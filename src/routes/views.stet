@@ -2,6 +2,7 @@
 import format
 import json { Json }
 import ../record/estimate { Line }
+import ../record/payment { Method }
 import ../record/repair { Outcome, Repair, Status, can_answer, covers }
 import ../record/stamp { Stamp }
 
@@ -21,6 +22,8 @@ pub data Summary is Json {
   status: Status,
   opened: StampView,
   bill_cents: Int,
+  paid_cents: Int,
+  balance_cents: Int,
   closed: ClosingView?,
 }
 
@@ -30,6 +33,8 @@ pub fn summary(id: Str, repair: Repair) -> Summary {
   // The bill that's shown is the one that the repair's claims limit.
   claim result.bill_cents
     == repair.work.sum(entry => if entry.voided is none { entry.charge_cents } else { 0 })
+  claim result.paid_cents == payment.net(repair.payments)
+    and result.balance_cents == result.bill_cents - result.paid_cents
   claim result.id == id and result.customer == repair.owner.name and result.watch == repair.watch
   claim shows(result.opened, repair.opened)
 
@@ -46,6 +51,8 @@ pub fn summary(id: Str, repair: Repair) -> Summary {
     status: repair.status(),
     opened: of_stamp(repair.opened),
     bill_cents: repair.bill(),
+    paid_cents: repair.paid(),
+    balance_cents: repair.balance(),
     closed: repair.closed.map(closing => {
       ClosingView {
         outcome: closing.outcome,
@@ -62,6 +69,7 @@ pub data RepairView is Json {
   estimates: List<EstimateView>,
   work: List<WorkView>,
   parts: List<PartView>,
+  payments: List<PaymentView>,
 }
 
 pub fn of_repair(id: Str, repair: Repair) -> RepairView {
@@ -84,6 +92,8 @@ pub fn of_repair(id: Str, repair: Repair) -> RepairView {
     and every at, shown in result.work { shown == of_work(repair, at) }
   claim result.parts.size == repair.parts.size
     and every at, shown in result.parts { shown == of_part(repair, at) }
+  claim result.payments.size == repair.payments.size
+    and every at, shown in result.payments { shown == of_payment(repair, at) }
 
   RepairView {
     summary: format.Flat(summary(id, repair)),
@@ -91,6 +101,7 @@ pub fn of_repair(id: Str, repair: Repair) -> RepairView {
     estimates: List.filled_by(repair.estimates.size, at => of_estimate(repair, at)),
     work: List.filled_by(repair.work.size, at => of_work(repair, at)),
     parts: List.filled_by(repair.parts.size, at => of_part(repair, at)),
+    payments: List.filled_by(repair.payments.size, at => of_payment(repair, at)),
   }
 }
 
@@ -232,5 +243,33 @@ pub fn of_part(repair: Repair, at: Int) -> PartView {
       ConsentView { shop_may_keep: consent.shop_may_keep, given: of_stamp(consent.given) }
     }),
     settled: part.settled.map(settlement => of_stamp(settlement.recorded)),
+  }
+}
+
+pub data PaymentView is Json {
+  number: Int,
+  kind: payment.Kind,
+  amount_cents: Int,
+  method: Method,
+  note: Text,
+  recorded: StampView,
+}
+
+pub fn of_payment(repair: Repair, at: Int) -> PaymentView {
+  claim result.number == at + 1
+    and result.kind == repair.payments[at].kind
+    and result.amount_cents == repair.payments[at].amount_cents
+    and result.method == repair.payments[at].method
+    and result.note == repair.payments[at].note
+    and shows(result.recorded, repair.payments[at].recorded)
+
+  entry = repair.payments[at]
+  PaymentView {
+    number: at + 1,
+    kind: entry.kind,
+    amount_cents: entry.amount_cents,
+    method: entry.method,
+    note: entry.note,
+    recorded: of_stamp(entry.recorded),
   }
 }

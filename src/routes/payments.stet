@@ -1,0 +1,29 @@
+// The routes for the money that has changed hands for a repair.
+import json { Json }
+import server/http { Created, Reply, Request, Response, Staff }
+import server/verbs { Verbs }
+import ../record/payment { Amount, Kind, Method }
+import ../record/repair { Repair }
+import ../record/words { Note }
+import ./changes { change_repair }
+import ./views
+
+pub fn add_routes(edit router: http.Router<Text>) {
+  router.write("POST /repairs/:id/payments", record_payment)
+}
+
+data NewPayment is Json { kind: Kind, amount_cents: Amount, method: Method, note: Note = "" }
+
+fn record_payment(caller: Staff<Text>, request: Request, id: Str, new: NewPayment) -> Response {
+  claim before Repair.record_payment(_, kind, amount_cents, method, note, _) {
+    kind == new.kind
+      and amount_cents == new.amount_cents
+      and method == new.method
+      and note == new.note
+  }
+
+  change_repair(caller, request, id, (repair, stamp) => {
+    repair.record_payment(new.kind, new.amount_cents, new.method, new.note, stamp)
+    Created(views.of_payment(repair, repair.payments.size - 1)).respond()
+  })
+}
