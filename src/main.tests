@@ -31,6 +31,7 @@ fn set_up_customer(name: Str) -> Customer {
   for number in [3, 4] { _ = shop.consent(owner, repair, number, true) }
   _ = shop.keep(meg, repair, 3)
   _ = (shop.pay(meg, repair, 2, "other"), shop.refund(meg, repair, 1))
+  _ = (shop.refund(meg, repair, 1), shop.void_payment(meg, repair, 3))
   _ = shop.close(meg, shop.open_repair(meg, name))
   Customer {
     people: [owner],

@@ -26,6 +26,7 @@ type Step =
   | consent(Position, Bool)
   | settle(Position, Disposal)
   | pay(is_refund: Bool, cents: Sum, way: Way)
+  | void_payment(Position)
   | close(Ending)
   | crash
   | turn_to(Member)
@@ -98,6 +99,7 @@ data Money {
   method: Text,
   note: Text,
   recorded: Signed,
+  voided: Voided? = none,
 }
 
 fn kind_of(is_refund: Bool) -> Text {
@@ -129,7 +131,7 @@ fn lines_of(clean: Price?, spring: Price?) -> List<Priced> {
 
 // Returns whether the step is allowed. `words` is its note, explanation or description.
 fn Record.apply(edit self, step: Step, words: Str, signed: Signed) -> Bool {
-  if @closed is not none and step is not :pay(_, _, _) { return false }
+  if @closed is not none and step is not :pay(_, _, _) | :void_payment(_) { return false }
   match step {
     :quote(clean, spring) => {
       lines = lines_of(clean, spring)
@@ -198,6 +200,13 @@ fn Record.apply(edit self, step: Step, words: Str, signed: Signed) -> Bool {
 
       @paid_cents += if is_refund { -amount_cents } else { amount_cents }
     }
+    :void_payment(at) => {
+      edit entry = @payments.get(at) else return false
+      change = if entry.kind == "refund" { entry.amount_cents } else { -entry.amount_cents }
+      if entry.voided is not none or @paid_cents + change < 0 { return false }
+      entry.voided = Voided { explanation: words, recorded: signed }
+      @paid_cents += change
+    }
     :close(ending) => {
       if @parts.any(part => part.status == "held") { return false }
       @status = "closed"
@@ -250,6 +259,7 @@ fn send(client: TestClient, record: Record, step: Step, words: Str) -> Reply {
         noted.put("kind", kind_of(is_refund)).put("amount_cents", cents).put("method", way.name)
       client.post("{repair}/payments", body.finish())
     }
+    :void_payment(at) => shop.void_payment(client, repair, at + 1, words)
     :close(ending) => client.post("{repair}/close", noted.put("outcome", ending.name).finish())
     else => panic("that step isn't about a repair")
   }
@@ -257,15 +267,16 @@ fn send(client: TestClient, record: Record, step: Step, words: Str) -> Reply {
 
 // Where the reply to a step has that step's stamp.
 table stamp_in_reply(step: Step) -> Str {
-  :quote(_, _)   => "written"
-  :answer(_, _)  => "answered"
-  :charge(_, _)  => "recorded"
-  :void(_)       => "voided.recorded"
-  :remove        => "removed"
-  :consent(_, _) => "consent.given"
-  :settle(_, _)  => "settled"
-  :pay(_, _, _)  => "recorded"
-  else           => "closed.recorded"
+  :quote(_, _)     => "written"
+  :answer(_, _)    => "answered"
+  :charge(_, _)    => "recorded"
+  :void(_)         => "voided.recorded"
+  :remove          => "removed"
+  :consent(_, _)   => "consent.given"
+  :settle(_, _)    => "settled"
+  :pay(_, _, _)    => "recorded"
+  :void_payment(_) => "voided.recorded"
+  else             => "closed.recorded"
 }
 
 // Returns the entry that a step made or changed, as JSON. A closing changes the repair as a whole.
@@ -277,6 +288,7 @@ fn entry_in(seen: Reply, record: Record, step: Step) -> Text? {
     :remove => seen.json_at("parts.{record.parts.size - 1}")
     :consent(at, _) | :settle(at, _) => seen.json_at("parts.{at}")
     :pay(_, _, _) => seen.json_at("payments.{record.payments.size - 1}")
+    :void_payment(at) => seen.json_at("payments.{at}")
     else => none
   }
 }
@@ -499,6 +511,10 @@ const settling_up: List<Step> = [
   :pay(true, 1, :cash),
   :pay(false, 2, :other),
   :pay(false, 1, :other),
+  :void_payment(0),
+  :void_payment(1),
+  :void_payment(1),
+  :void_payment(0),
   :crash,
 ]
 

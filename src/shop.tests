@@ -155,6 +155,15 @@ pub fn refund(watchmaker: TestClient, repair: Str, cents: Int) -> Reply {
   watchmaker.post("{repair}/payments", payment_body("refund", cents, "cash"))
 }
 
+pub fn void_payment(
+  watchmaker: TestClient,
+  repair: Str,
+  number: Int,
+  why: Str = "Mistyped",
+) -> Reply {
+  watchmaker.post("{repair}/payments/{number}/void", json.object().put("explanation", why).finish())
+}
+
 // What's been paid, and the balance, as this client reads them.
 pub fn money(client: TestClient, repair: Str) -> (Int, Int) {
   seen = client.get(repair)

@@ -152,6 +152,17 @@ test "only a watchmaker records money, even after closing, and it's never rewrit
   expect verdict("walt", paid(unpaid, 2), paid(unpaid, 3)) == never_rewritten
 }
 
+test "only a watchmaker voids a payment, and for good" {
+  var voided = paid(charged(5), 2), smaller = paid(charged(5), 1), reworded = paid(charged(5), 2)
+  voided.void_payment(0, "A slip.", by("walt"))
+  smaller.void_payment(0, "A slip.", by("walt"))
+  reworded.void_payment(0, "Forged.", by("walt"))
+  expect verdict("walt", paid(charged(5), 2), voided) == allowed
+  expect verdict("ann", paid(charged(5), 2), voided) == shop_only
+  expect verdict("walt", voided, each(paid(charged(5), 2), reworded)) == never_rewritten
+  expect verdict("walt", paid(charged(5), 2), smaller) == never_rewritten
+}
+
 test "a payment doesn't let anything else onto a closed repair" {
   var more = charged(5), ending = Closing { outcome: :completed, note: "", recorded: by("walt") }
   match each("work", "voiding", "part", "ending") {
@@ -199,12 +210,14 @@ type Entry =
   | settlement
   | closing
   | payment
+  | payment_voiding
 
 // Returns Ann's repair before and after it gets an entry with this stamp.
 fn with_entry(entry: Entry, stamp: Stamp) -> (Repair?, Repair) {
   was = match entry {
     :answer => quoted()
     :consent | :settlement => with_part_out()
+    :payment_voiding => paid(charged(1), 1)
     else => charged(1)
   }
 
@@ -221,6 +234,7 @@ fn with_entry(entry: Entry, stamp: Stamp) -> (Repair?, Repair) {
     :settlement => now.settle_part(0, :returned, stamp)
     :closing => now.close(Closing { outcome: :completed, note: "", recorded: stamp })
     :payment => now.record_payment(:payment, 1, :cash, "", stamp)
+    :payment_voiding => now.void_payment(0, "A slip.", stamp)
   }
 
   (was, now)

@@ -1,5 +1,6 @@
 // Compares a repair before and after a change, for the store's rules. These don't call the methods
 // that make the changes, so that one slip can't be in both.
+import ./payment { Payment }
 import ./repair { Repair }
 import ./stamp { Stamp }
 import ./work { Work }
@@ -53,8 +54,10 @@ fn keeps_parts(was: Repair, now: Repair) -> Bool {
 }
 
 fn keeps_payments(was: Repair, now: Repair) -> Bool {
-  was.payments.size <= now.payments.size
-    and every at in 0..was.payments.size { now.payments[at] == was.payments[at] }
+  was.payments.size <= now.payments.size and every at in 0..was.payments.size {
+    now.payments[at] == was.payments[at]
+      or (Payment { ..now.payments[at], voided: none }) == was.payments[at]
+  }
 }
 
 // Returns whether what's been paid is within its limit, or there's no new payment. Other changes
@@ -76,7 +79,13 @@ fn bill_of(repair: Repair) -> Int {
 
 fn paid_on(repair: Repair) -> Int {
   repair.payments.sum(entry => {
-    if entry.kind is :refund { -entry.amount_cents } else { entry.amount_cents }
+    if entry.voided is not none {
+      0
+    } else if entry.kind is :refund {
+      -entry.amount_cents
+    } else {
+      entry.amount_cents
+    }
   })
 }
 
@@ -129,5 +138,8 @@ fn stamps_parts(was: Repair, now: Repair, stamp: Stamp) -> Bool {
 }
 
 fn stamps_payments(was: Repair, now: Repair, stamp: Stamp) -> Bool {
-  every at, entry in now.payments { at < was.payments.size or entry.recorded == stamp }
+  every at, entry in now.payments {
+    (at < was.payments.size or entry.recorded == stamp)
+      and (entry.voided == was.payments.get(at)?.voided or entry.voided?.recorded == stamp)
+  }
 }

@@ -1,4 +1,5 @@
-// Why a repair refuses a change. A client gets the case's name as the error's code.
+// Why a repair refuses a change. A client gets the case's name as the error's code, apart from
+// `payment_voided`.
 
 pub table Refusal      | status: u16 | message: Literal {
   not_found            | 404         | "This repair has no entry with that number."
@@ -19,4 +20,10 @@ pub table Refusal      | status: u16 | message: Literal {
   closed               | 409         | "This repair is closed."
   overpayment          | 409         | "That's more than the accepted estimate, or the final bill, leaves to pay."
   over_refund          | 409         | "That would take what's been paid below zero."
+  payment_voided       | 409         | "That payment or refund has been voided."
+}
+
+// The case that a client is told. Every kind of entry is `already_voided`, each in its own words.
+pub fn Refusal.code(self) -> Refusal {
+  if self is :payment_voided { :already_voided } else { self }
 }

@@ -88,7 +88,13 @@ pub type Repair {
 
   // What's been paid is never below zero.
   claim @payments.sum(entry => {
-    if entry.kind is :refund { -entry.amount_cents } else { entry.amount_cents }
+    if entry.voided is not none {
+      0
+    } else if entry.kind is :refund {
+      -entry.amount_cents
+    } else {
+      entry.amount_cents
+    }
   }) >= 0
 
 pub Repair is store.Row
@@ -372,8 +378,16 @@ pub fn Repair.record_payment(
 
   claim if succeeds {
     @payments
-      == old @payments
-        + [Payment { kind, amount_cents, method, note: old note, recorded: old recorded }]
+      == old @payments + [
+        Payment {
+          kind,
+          amount_cents,
+          method,
+          note: old note,
+          recorded: old recorded,
+          voided: none,
+        },
+      ]
   }
 
   claim self == Repair { ..old self, payments: @payments }
@@ -400,4 +414,32 @@ spec fn most_to_pay(repair: Repair) -> Int {
   } else {
     0
   }
+}
+
+pub fn Repair.void_payment(
+  edit self,
+  at: Int,
+  take explanation: Explanation,
+  take recorded: Stamp,
+) {
+  // A refund can always be voided, even if that leaves the owner overpaid, and a payment can unless
+  // it would leave less than nothing paid. No other entry goes with it.
+  claim succeeds
+    == (old @payments.get(at) is some(was)
+      and was.voided is none
+      and (was.kind is :refund or was.amount_cents <= payment.net(old @payments)))
+  claim if succeeds {
+    @payments[at].voided == Voiding { explanation: old explanation, recorded: old recorded }
+  }
+
+  claim @payments.size == old @payments.size and every other in 0..@payments.size {
+    (succeeds and other == at) or @payments[other] == (old @payments)[other]
+  }
+
+  claim self == Repair { ..old self, payments: @payments }
+
+  entry = @payments.get(at) else fail Refusal.not_found
+  if entry.voided is not none { fail Refusal.payment_voided }
+  if entry.paid() > @paid() { fail Refusal.over_refund }
+  @payments[at].voided = Voiding { explanation, recorded }
 }

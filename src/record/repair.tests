@@ -14,8 +14,9 @@ test "a repair holds 500 charges and 500 parts, and can still be closed when it'
   expect repair.status() is :closed
 }
 
-test "a repair holds 200 payments and refunds together" {
+test "a repair holds 200 payments and refunds together, even if some are voided" {
   var repair = answered(:accepted)
   for _ in 0..100 { repair = paid(paid(repair, 2), 1, :refund) }
+  repair.void_payment(0, "A slip.", by("walt"))
   expect paid(repair, 1, each(payment.Kind.all)) fails :record_full
 }

@@ -26,6 +26,7 @@ test "no route takes blanks alone for a name or an explanation, and each takes w
       repair = shop.open_repair(meg, "ann")
       _ = (shop.quote(meg, repair, [("clean", 1)]), shop.accept(ann, repair, 1))
       _ = (shop.charge(meg, repair, "clean", 1), shop.remove(meg, repair, "crown"))
+      _ = shop.pay(meg, repair, 1)
       for (text, is_taken) in [(blank, false), ("{blank}Rust{blank}", true)] {
         statuses = [
           meg.post("/repairs", json.object().put("customer", "ann").put("watch", text).finish()),
@@ -33,8 +34,9 @@ test "no route takes blanks alone for a name or an explanation, and each takes w
           shop.remove(meg, repair, text),
           shop.void(meg, repair, 1, text),
           shop.write_off(meg, repair, 1, text),
+          shop.void_payment(meg, repair, 1, text),
         ].map(reply => reply.status())
-        expect statuses == if is_taken { [201, 201, 201, 200, 200] } else { [400; 5] }
+        expect statuses == if is_taken { [201, 201, 201, 200, 200, 200] } else { [400; 6] }
       }
     }
   })

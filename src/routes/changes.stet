@@ -43,7 +43,7 @@ pub inline fn apply(
 ) -> Response {
   var repair = access.find_repair(state, access.writer_for(tx), id)
   response = change(edit repair, access.stamp_of(tx)) catch refusal {
-    fail error.new(refusal.status, "{refusal.message}", code: "{refusal}")
+    fail error.new(refusal.status, "{refusal.message}", code: "{refusal.code()}")
   }
 
   state.repairs.put(id, Private(repair.owner.id, repair))

@@ -5,11 +5,12 @@ import server/verbs { Verbs }
 import ../record/payment { Amount, Kind, Method }
 import ../record/repair { Repair }
 import ../record/words { Note }
-import ./changes { change_repair }
+import ./changes { Number, Reason, change_repair }
 import ./views
 
 pub fn add_routes(edit router: http.Router<Text>) {
   router.write("POST /repairs/:id/payments", record_payment)
+  router.write("POST /repairs/:id/payments/:number/void", void_payment)
 }
 
 data NewPayment is Json { kind: Kind, amount_cents: Amount, method: Method, note: Note = "" }
@@ -25,5 +26,22 @@ fn record_payment(caller: Staff<Text>, request: Request, id: Str, new: NewPaymen
   change_repair(caller, request, id, (repair, stamp) => {
     repair.record_payment(new.kind, new.amount_cents, new.method, new.note, stamp)
     Created(views.of_payment(repair, repair.payments.size - 1)).respond()
+  })
+}
+
+fn void_payment(
+  caller: Staff<Text>,
+  request: Request,
+  id: Str,
+  number: Number,
+  reason: Reason,
+) -> Response {
+  claim before Repair.void_payment(_, at, explanation, _) {
+    at == number - 1 and explanation == reason.explanation
+  }
+
+  change_repair(caller, request, id, (repair, stamp) => {
+    repair.void_payment(number - 1, reason.explanation, stamp)
+    http.json_of(200, views.of_payment(repair, number - 1))
   })
 }

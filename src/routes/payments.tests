@@ -60,6 +60,46 @@ test "what's been paid doesn't hold up a discount, a cheaper estimate or closing
   })
 }
 
+test "a voided payment stays listed and no longer counts, unless it's been refunded"
+    with scenarios {
+  with_agreed_repair((ann, walt, repair) => {
+    _ = (pay(walt, repair, 50), pay(walt, repair, 30), refund(walt, repair, 31))
+    expect shop.void_payment(ann, repair, 2).status() == 403
+    expect shop.void_payment(walt, repair, 4).status() == 404
+    expect outcome(shop.void_payment(walt, repair, 1)) == "409 over_refund"
+    _ = pay(walt, repair, 1)
+    expect shop.void_payment(walt, repair, 1).text_at("voided.recorded.by") == "walt"
+    expect outcome(shop.void_payment(walt, repair, 1)) == "409 already_voided"
+
+    seen = ann.get(repair)
+    expect seen.int_at("paid_cents") == 0 and seen.int_at("payments.0.amount_cents") == 50
+    expect seen.text_at("payments.0.voided.explanation") == "Mistyped"
+  })
+}
+
+test "a refund can be voided even if that leaves the owner overpaid" with scenarios {
+  with_agreed_repair((ann, walt, repair) => {
+    _ = (pay(walt, repair, 200), refund(walt, repair, 200), pay(walt, repair, 200))
+    expect shop.void_payment(walt, repair, 2).status() == 200
+    expect shop.money(ann, repair) == (400, -400)
+  })
+}
+
+test "a payment that's refunded and voided at once only comes off once" with scenarios {
+  with_agreed_repair((ann, walt, repair) => {
+    _ = pay(walt, repair, 200)
+    outcomes = simulate(only: [], () => {
+      tasks.all(
+        () => outcome(refund(walt, repair, 200)),
+        () => outcome(shop.void_payment(walt, repair, 1)),
+      )
+    })
+
+    expect outcomes is ("201", "409 over_refund") | ("409 over_refund", "200")
+    expect shop.money(ann, repair) == (0, 0)
+  })
+}
+
 test "a payment needs a known kind and method, and an amount within its limits" with scenarios {
   with_agreed_repair((ann, walt, repair) => {
     long_note = "a".repeat(1_001)

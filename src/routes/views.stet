@@ -5,6 +5,7 @@ import ../record/estimate { Line }
 import ../record/payment { Method }
 import ../record/repair { Outcome, Repair, Status, can_answer, covers }
 import ../record/stamp { Stamp }
+import ../record/work { Voiding }
 
 pub data StampView is Json { by: Text, at: Moment }
 
@@ -168,6 +169,10 @@ pub data WorkView is Json {
 
 pub data VoidingView is Json { explanation: Text, recorded: StampView }
 
+fn of_voiding(voiding: Voiding) -> VoidingView {
+  VoidingView { explanation: voiding.explanation, recorded: of_stamp(voiding.recorded) }
+}
+
 pub fn of_work(repair: Repair, at: Int) -> WorkView {
   claim result.number == at + 1
     and result.item == repair.work[at].item
@@ -186,9 +191,7 @@ pub fn of_work(repair: Repair, at: Int) -> WorkView {
     charge_cents: entry.charge_cents,
     note: entry.note,
     recorded: of_stamp(entry.recorded),
-    voided: entry.voided.map(voiding => {
-      VoidingView { explanation: voiding.explanation, recorded: of_stamp(voiding.recorded) }
-    }),
+    voided: entry.voided.map(of_voiding),
   }
 }
 
@@ -253,6 +256,7 @@ pub data PaymentView is Json {
   method: Method,
   note: Text,
   recorded: StampView,
+  voided: VoidingView?,
 }
 
 pub fn of_payment(repair: Repair, at: Int) -> PaymentView {
@@ -263,6 +267,10 @@ pub fn of_payment(repair: Repair, at: Int) -> PaymentView {
     and result.note == repair.payments[at].note
     and shows(result.recorded, repair.payments[at].recorded)
 
+  // It's shown as voided exactly when it no longer counts.
+  claim result.voided?.explanation == repair.payments[at].voided?.explanation
+    and shows(result.voided?.recorded, repair.payments[at].voided?.recorded)
+
   entry = repair.payments[at]
   PaymentView {
     number: at + 1,
@@ -271,5 +279,6 @@ pub fn of_payment(repair: Repair, at: Int) -> PaymentView {
     method: entry.method,
     note: entry.note,
     recorded: of_stamp(entry.recorded),
+    voided: entry.voided.map(of_voiding),
   }
 }
