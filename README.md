@@ -80,6 +80,7 @@ Managers from releases that kept no order can't dismiss each other, so add a new
 | `POST /repairs/:id/close` | watchmaker | `outcome` (`completed`, `canceled` or `abandoned`), `note`? |
 | `POST /repairs/:id/payments` | watchmaker | `kind` (`payment` or `refund`), `amount_cents`, `method` (`cash`, `card`, `transfer` or `other`), `note`? |
 | `POST /repairs/:id/payments/:number/void` | watchmaker | `explanation` |
+| `POST /repairs/:id/handover` | watchmaker, or manager if money is owed | `collected_by`, `explanation`? (needed if money is owed) |
 | `GET /healthz` | anyone | |
 
 A `?` marks an optional field. A refusal looks like `{"error":"over_estimate","message":"…"}`, and

@@ -20,6 +20,7 @@ import ./roles
 import ./routes/accounts
 import ./routes/bill
 import ./routes/estimates
+import ./routes/handover
 import ./routes/parts
 import ./routes/payments
 import ./routes/repairs
@@ -45,6 +46,7 @@ fn add_routes(edit router: http.Router<Text>) {
   bill.add_routes(edit router)
   parts.add_routes(edit router)
   payments.add_routes(edit router)
+  handover.add_routes(edit router)
   router.health("/healthz", () => true)
 }
 

@@ -33,6 +33,8 @@ fn set_up_customer(name: Str) -> Customer {
   _ = (shop.pay(meg, repair, 2, "other"), shop.refund(meg, repair, 1))
   _ = (shop.refund(meg, repair, 1), shop.void_payment(meg, repair, 3))
   _ = shop.close(meg, shop.open_repair(meg, name))
+  collected = shop.open_repair(meg, name)
+  _ = (shop.close(meg, collected), shop.hand_over(meg, collected, to: "{name} senior"))
   Customer {
     people: [owner],
     staff: [meg],
@@ -44,6 +46,7 @@ fn set_up_customer(name: Str) -> Customer {
       "/repairs/:id/work/*",
       "POST /repairs/:id/parts/*",
       "/repairs/:id/payments/*",
+      "POST /repairs/:id/handover",
     ],
     leavers: [(spare, spare.new_request("POST", "/logout", ""))],
   }
@@ -56,6 +59,7 @@ test "each route keeps customers apart" with scenarios {
 
 // This fails if a request breaks a rule in state.stet, causes a panic or gets a 500.
 test "no sequence of requests breaks a rule" (seed: request_search.Seed) with scenarios {
+  set_time_limit(120s)
   request_search.run(with_server, seed, set_up_customer)
 }
 

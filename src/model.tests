@@ -27,6 +27,7 @@ type Step =
   | settle(Position, Disposal)
   | pay(is_refund: Bool, cents: Sum, way: Way)
   | void_payment(Position)
+  | hand_over(is_explained: Bool)
   | close(Ending)
   | crash
   | turn_to(Member)
@@ -48,6 +49,7 @@ data Record is Json {
   paid_cents: Int,
   balance_cents: Int,
   closed: Ended? = none,
+  handover: Gone? = none,
   agreed_estimate: Int? = none,
   estimates: List<Offer> = [],
   work: List<Charge> = [],
@@ -57,6 +59,7 @@ data Record is Json {
 
 data Signed { by: Text, at: Moment }
 data Ended { outcome: Text, note: Text, recorded: Signed }
+data Gone { collected_by: Text, explanation: Text?, balance_cents: Int, recorded: Signed }
 data Priced is Json { item: Text, kind: Text, price_cents: Int }
 
 data Offer {
@@ -130,8 +133,11 @@ fn lines_of(clean: Price?, spring: Price?) -> List<Priced> {
 }
 
 // Returns whether the step is allowed. `words` is its note, explanation or description.
-fn Record.apply(edit self, step: Step, words: Str, signed: Signed) -> Bool {
-  if @closed is not none and step is not :pay(_, _, _) | :void_payment(_) { return false }
+fn Record.apply(edit self, step: Step, words: Str, signed: Signed, is_manager: Bool) -> Bool {
+  if @closed is not none and step is not :pay(_, _, _) | :void_payment(_) | :hand_over(_) {
+    return false
+  }
+
   match step {
     :quote(clean, spring) => {
       lines = lines_of(clean, spring)
@@ -207,6 +213,17 @@ fn Record.apply(edit self, step: Step, words: Str, signed: Signed) -> Bool {
       entry.voided = Voided { explanation: words, recorded: signed }
       @paid_cents += change
     }
+    :hand_over(is_explained) => {
+      if @status == "open" or @handover is not none { return false }
+      if @balance_cents > 0 and not (is_manager and is_explained) { return false }
+      explanation: Text? = if is_explained { words } else { none }
+      @handover = Gone {
+        collected_by: "Ann",
+        explanation,
+        balance_cents: @balance_cents,
+        recorded: signed,
+      }
+    }
     :close(ending) => {
       if @parts.any(part => part.status == "held") { return false }
       @status = "closed"
@@ -260,6 +277,8 @@ fn send(client: TestClient, record: Record, step: Step, words: Str) -> Reply {
       client.post("{repair}/payments", body.finish())
     }
     :void_payment(at) => shop.void_payment(client, repair, at + 1, words)
+    :hand_over(is_explained) =>
+      shop.hand_over(client, repair, if is_explained { words } else { none })
     :close(ending) => client.post("{repair}/close", noted.put("outcome", ending.name).finish())
     else => panic("that step isn't about a repair")
   }
@@ -276,6 +295,7 @@ table stamp_in_reply(step: Step) -> Str {
   :settle(_, _)    => "settled"
   :pay(_, _, _)    => "recorded"
   :void_payment(_) => "voided.recorded"
+  :hand_over(_)    => "recorded"
   else             => "closed.recorded"
 }
 
@@ -289,6 +309,7 @@ fn entry_in(seen: Reply, record: Record, step: Step) -> Text? {
     :consent(at, _) | :settle(at, _) => seen.json_at("parts.{at}")
     :pay(_, _, _) => seen.json_at("payments.{record.payments.size - 1}")
     :void_payment(at) => seen.json_at("payments.{at}")
+    :hand_over(_) => seen.json_at("handover")
     else => none
   }
 }
@@ -324,9 +345,9 @@ fn open(watchmaker: TestClient, customer: Str) -> Record {
 }
 
 // Takes the step on the server and in the model, and compares the reply.
-fn take_step(client: TestClient, edit record: Record, step: Step, words: Str) {
+fn take_step(client: TestClient, edit record: Record, step: Step, words: Str, is_manager: Bool) {
   (signed, reply) = timed(client, stamp_in_reply(step), () => send(client, record, step, words))
-  is_allowed = record.apply(step, words, signed)
+  is_allowed = record.apply(step, words, signed, is_manager)
   expect reply.status() < 500 and (reply.status() < 300) == is_allowed
   if not is_allowed { return }
 
@@ -369,7 +390,8 @@ fn Shop.work_on_repair(edit self, step: Step, words: Str) {
     @manager()
   }
 
-  take_step(client, edit @records[Int(@owner)], step, words)
+  is_manager = client.name == @manager().name
+  take_step(client, edit @records[Int(@owner)], step, words, is_manager)
 }
 
 fn Shop.take(edit self, step: Step, words: Str) {
@@ -515,9 +537,32 @@ const settling_up: List<Step> = [
   :void_payment(1),
   :void_payment(1),
   :void_payment(0),
+  :hand_over(false),
+  :hand_over(true),
   :crash,
 ]
 
-test "it agrees as a repair is paid for, even a watchmaker's own" with scenarios {
+test "it agrees as a repair is paid for and collected, even a watchmaker's own" with scenarios {
   play(each(Member.ann, :walt), under_way + settling_up)
+}
+
+// These go on from `under_way` to a closed repair with 2 owing.
+const to_the_counter: List<Step> = [
+  :charge(:spring, 2),
+  :pay(false, 1, :card),
+  :settle(0, :returned),
+  :close(:completed),
+]
+
+test "it agrees when a watch leaves with money owing, which is paid later" with scenarios {
+  tries: List<Step> = [:hand_over(true), :dismiss(:walt), :hand_over(false), :hand_over(true)]
+  play(:ann, under_way + to_the_counter + tries + [:pay(false, 2, :transfer)])
+}
+
+// Random steps seldom close a repair that has a bill, so these begin with one.
+test "it agrees on whatever follows a closing" (owner: Member, is_with_manager: Bool, steps: Steps)
+    with scenarios {
+  set_time_limit(120s)
+  worker: Step = if is_with_manager { :dismiss(:walt) } else { :hand_to(:walt) }
+  play(owner, under_way + to_the_counter + [worker] + steps)
 }

@@ -164,6 +164,20 @@ pub fn void_payment(
   watchmaker.post("{repair}/payments/{number}/void", json.object().put("explanation", why).finish())
 }
 
+pub fn hand_over(watchmaker: TestClient, repair: Str, why: Str? = none, to: Str = "Ann") -> Reply {
+  var body = json.object().put("collected_by", to)
+  if why is some(explanation) { body = body.put("explanation", explanation) }
+  watchmaker.post("{repair}/handover", body.finish())
+}
+
+// Returns the path of a new repair, with a cleaning that its owner has accepted and is billed for.
+pub fn billed_repair(watchmaker: TestClient, owner: TestClient, cents: Int) -> Text {
+  repair = open_repair(watchmaker, owner.name)
+  _ = (quote(watchmaker, repair, [("clean", cents)]), accept(owner, repair, 1))
+  expect charge(watchmaker, repair, "clean", cents).status() == 201
+  repair
+}
+
 // What's been paid, and the balance, as this client reads them.
 pub fn money(client: TestClient, repair: Str) -> (Int, Int) {
   seen = client.get(repair)

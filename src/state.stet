@@ -80,6 +80,13 @@ pub State is saved_state.Stored {
     kept_limit = tx.keeps_rule("no payment goes past the estimate or the final bill", within_limit)
     proved require kept_limit
 
+    leaves_paid_for = all_edits(before, after, (was, now) => {
+      history.hands_over_fairly(was, now, tx.role >= roles.manager)
+    })
+
+    kept_watch = tx.keeps_rule("only a manager lets a watch go with money owing", leaves_paid_for)
+    proved require kept_watch
+
     // This doesn't call `access.stamp_of`, so that one slip can't be in both.
     name = tx.members.get(tx.user_id)?.name else ""
     stamp = Stamp { by: Person { id: tx.user_id, name }, at: tx.now }

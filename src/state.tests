@@ -5,7 +5,7 @@ import server/members
 import ./record/estimate { Line }
 import ./record/repair { Closing }
 import ./record/samples {
-  answered, by, charged, ended, paid, quoted, repair_of, settled, with_part_out,
+  answered, by, charged, ended, gone, paid, quoted, repair_of, settled, with_part_out,
 }
 
 const allowed = "allowed"
@@ -16,11 +16,13 @@ const never_rewritten = "the record is never rewritten"
 const owner_only = "nobody decides for the owner"
 const shop_only = "only a watchmaker records the shop's side"
 const no_overpayment = "no payment goes past the estimate or the final bill"
+const manager_only = "only a manager lets a watch go with money owing"
 const true_stamps = "each entry says who made it, and when"
 const no_new_manager = "no request makes anyone a manager"
 const staff_alone = "a change of staff changes no repair"
 
-// Returns the first rule that stops `user` replacing a stored repair. Walt is the only watchmaker.
+// Returns the first rule that stops `user` replacing a stored repair. Walt is a watchmaker, and Meg
+// is the manager.
 fn verdict(user: Str, was: Repair?, now: Repair?) -> Text {
   var before = State {}
   if was is some(repair) { before.repairs.put("1", Private(repair.owner.id, repair)) }
@@ -31,7 +33,12 @@ fn verdict(user: Str, was: Repair?, now: Repair?) -> Text {
     none => after.repairs.remove("1")
   }
 
-  role = if user == "walt" { roles.watchmaker } else { roles.customer }
+  role = match user {
+    "meg" => roles.manager
+    "walt" => roles.watchmaker
+    else => roles.customer
+  }
+
   var tx = saved_state.fake_tx(user, Moment.epoch(), role)
   saved_state.run_rules(before, after, edit tx)
   if tx.broken_rule is some(rule) { "{rule.text()}" } else { allowed }
@@ -199,6 +206,24 @@ test "no payment goes past the accepted estimate, or the bill once it's closed" 
     == if price_cents < 200 { no_overpayment } else { allowed }
 }
 
+test "only a watchmaker hands a watch over, and that's never rewritten" {
+  ready = ended(charged(0))
+  expect verdict("walt", ready, gone(ready)) == allowed
+  expect verdict("ann", ready, gone(ready, "ann")) == shop_only
+  expect verdict("walt", gone(ready), each(ready, gone(ready, why: "A gift."))) == never_rewritten
+}
+
+test "only a manager lets a watch go with money owing, and its handover says how much" {
+  owing = ended(charged(1))
+  expect verdict("meg", owing, gone(owing, "meg", "On account")) == allowed
+  expect verdict("walt", owing, gone(owing, "walt", "On account")) == manager_only
+
+  // Each of these has the balance from before its change's last step.
+  expect verdict("walt", owing, paid(gone(paid(owing, 1)), 1, :refund)) == manager_only
+  prepaid = ended(paid(charged(1), 3))
+  expect verdict("walt", prepaid, paid(gone(prepaid), 1, :refund)) == manager_only
+}
+
 type Entry =
   | opening
   | estimate
@@ -211,6 +236,7 @@ type Entry =
   | closing
   | payment
   | payment_voiding
+  | handover
 
 // Returns Ann's repair before and after it gets an entry with this stamp.
 fn with_entry(entry: Entry, stamp: Stamp) -> (Repair?, Repair) {
@@ -218,6 +244,7 @@ fn with_entry(entry: Entry, stamp: Stamp) -> (Repair?, Repair) {
     :answer => quoted()
     :consent | :settlement => with_part_out()
     :payment_voiding => paid(charged(1), 1)
+    :handover => ended(charged(0))
     else => charged(1)
   }
 
@@ -235,6 +262,7 @@ fn with_entry(entry: Entry, stamp: Stamp) -> (Repair?, Repair) {
     :closing => now.close(Closing { outcome: :completed, note: "", recorded: stamp })
     :payment => now.record_payment(:payment, 1, :cash, "", stamp)
     :payment_voiding => now.void_payment(0, "A slip.", stamp)
+    :handover => now.hand_over("Ann", none, false, stamp)
   }
 
   (was, now)

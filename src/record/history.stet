@@ -14,14 +14,25 @@ pub fn is_kept(was: Repair, now: Repair) -> Bool {
     and keeps_work(was, now)
     and keeps_parts(was, now)
     and keeps_payments(was, now)
+    and (was.handover is none or now.handover == was.handover)
     and (was.closed is none or stays_as_closed(was, now))
 }
 
-// Only money is recorded on a closed repair.
+// Only money and the handover are recorded on a closed repair.
 fn stays_as_closed(was: Repair, now: Repair) -> Bool {
   // A new field won't compile until it's listed here.
-  Repair { owner: _, watch: _, opened: _, estimates, agreed_at, work, parts, closed, payments: _ } =
-    now
+  Repair {
+    owner: _,
+    watch: _,
+    opened: _,
+    estimates,
+    agreed_at,
+    work,
+    parts,
+    closed,
+    payments: _,
+    handover: _,
+  } = now
 
   estimates == was.estimates
     and agreed_at == was.agreed_at
@@ -73,6 +84,15 @@ pub fn takes_no_overpayment(was: Repair, now: Repair) -> Bool {
     or paid_on(now) <= limit
 }
 
+// Returns whether any new handover has the true balance, and leaves nothing owing unless a manager
+// explains it.
+pub fn hands_over_fairly(was: Repair, now: Repair, is_by_manager: Bool) -> Bool {
+  (none, some(handover)) = (was.handover, now.handover) else return true
+  owed = bill_of(now) - paid_on(now)
+  handover.balance_cents == owed
+    and (owed <= 0 or (is_by_manager and handover.explanation is not none))
+}
+
 fn bill_of(repair: Repair) -> Int {
   repair.work.sum(entry => if entry.voided is none { entry.charge_cents } else { 0 })
 }
@@ -101,6 +121,7 @@ pub fn has_same_entries(was: Repair, now: Repair) -> Bool {
     and now.estimates.size == was.estimates.size
     and now.work == was.work
     and now.payments == was.payments
+    and now.handover == was.handover
     and now.parts.size == was.parts.size
     and every at in 0..was.parts.size { now.parts[at].settled == was.parts[at].settled }
 }
@@ -113,6 +134,7 @@ pub fn is_stamped(was: Repair, now: Repair, stamp: Stamp) -> Bool {
     and stamps_parts(was, now, stamp)
     and stamps_payments(was, now, stamp)
     and (now.closed == was.closed or now.closed?.recorded == stamp)
+    and (now.handover == was.handover or now.handover?.recorded == stamp)
 }
 
 fn stamps_estimates(was: Repair, now: Repair, stamp: Stamp) -> Bool {

@@ -18,9 +18,12 @@ pub table Refusal      | status: u16 | message: Literal {
   too_often            | 429         | "That's too many consents at once. Try again in a minute."
   parts_outstanding    | 409         | "A removed part hasn't been returned, kept or written off."
   closed               | 409         | "This repair is closed."
-  overpayment          | 409         | "That's more than the accepted estimate, or the final bill, leaves to pay."
+  overpayment          | 409         | "That would pay past the accepted estimate or the final bill."
   over_refund          | 409         | "That would take what's been paid below zero."
   payment_voided       | 409         | "That payment or refund has been voided."
+  not_closed           | 409         | "The watch can't leave until its repair is closed."
+  already_handed_over  | 409         | "The watch has been handed over."
+  balance_due          | 409         | "Money is owed, so it takes a manager and an explanation."
 }
 
 // The case that a client is told. Every kind of entry is `already_voided`, each in its own words.

@@ -17,6 +17,14 @@ pub type Outcome = completed | canceled | abandoned
 
 pub data Closing { outcome: Outcome, note: Note, recorded: Stamp }
 
+// The watch has left the shop. `balance_cents` is what was owed at that moment.
+pub data Handover {
+  collected_by: Label,
+  explanation: Explanation?,
+  balance_cents: Int,
+  recorded: Stamp,
+}
+
 pub type Repair {
   pub readonly owner: Person,
   pub readonly watch: Label,
@@ -27,6 +35,7 @@ pub type Repair {
   pub readonly parts: List<Part> = [],
   pub readonly closed: Closing? = none,
   pub readonly payments: PaymentLog = [],
+  pub readonly handover: Handover? = none,
 }
   // Nobody but the owner has answered an estimate.
   claim every estimate in @estimates {
@@ -96,6 +105,11 @@ pub type Repair {
       entry.amount_cents
     }
   }) >= 0
+
+  // A watch has only left after closing, and with an explanation if money was owed.
+  claim if @handover is some(handover) {
+    @closed is not none and (handover.balance_cents <= 0 or handover.explanation is not none)
+  }
 
 pub Repair is store.Row
 pub Repair is Equal
@@ -442,4 +456,39 @@ pub fn Repair.void_payment(
   if entry.voided is not none { fail Refusal.payment_voided }
   if entry.paid() > @paid() { fail Refusal.over_refund }
   @payments[at].voided = Voiding { explanation, recorded }
+}
+
+pub fn Repair.hand_over(
+  edit self,
+  take collected_by: Label,
+  take explanation: Explanation?,
+  is_by_manager: Bool,
+  take recorded: Stamp,
+) {
+  // Nothing else, such as a refund that's due, can keep a watch from its owner.
+  claim succeeds
+    == (old @closed is not none
+      and old @handover is none
+      and (owed(old self) <= 0 or (is_by_manager and old explanation is not none)))
+  claim if succeeds {
+    @handover is some(handover)
+      and handover.collected_by == old collected_by
+      and handover.explanation == old explanation
+      and handover.balance_cents == owed(old self)
+      and handover.recorded == old recorded
+  }
+
+  claim self == Repair { ..old self, handover: @handover }
+
+  if @closed is none { fail Refusal.not_closed }
+  if @handover is not none { fail Refusal.already_handed_over }
+  balance_cents = @balance()
+  is_excused = is_by_manager and explanation is not none
+  if balance_cents > 0 and not is_excused { fail Refusal.balance_due }
+  @handover = Handover { collected_by, explanation, balance_cents, recorded }
+}
+
+spec fn owed(repair: Repair) -> Int {
+  repair.work.sum(entry => if entry.voided is none { entry.charge_cents } else { 0 })
+    - payment.net(repair.payments)
 }

@@ -41,6 +41,12 @@ pub fn ended(take repair: Repair) -> Repair {
   repair
 }
 
+// Hands the watch over as a manager could, whoever's stamp it has.
+pub fn gone(take repair: Repair, user: Str = "walt", why: words.Explanation? = none) -> Repair {
+  repair.hand_over("Ann", why, true, by(user))
+  repair
+}
+
 pub fn with_part_out(description: words.Label = "crown") -> Repair {
   var repair = repair_of("ann")
   repair.record_removal(description, by("walt"))

@@ -27,6 +27,8 @@ test "no route takes blanks alone for a name or an explanation, and each takes w
       _ = (shop.quote(meg, repair, [("clean", 1)]), shop.accept(ann, repair, 1))
       _ = (shop.charge(meg, repair, "clean", 1), shop.remove(meg, repair, "crown"))
       _ = shop.pay(meg, repair, 1)
+      closed = List.filled_by(2, _ => shop.open_repair(meg, "ann"))
+      for path in closed { _ = shop.close(meg, path) }
       for (text, is_taken) in [(blank, false), ("{blank}Rust{blank}", true)] {
         statuses = [
           meg.post("/repairs", json.object().put("customer", "ann").put("watch", text).finish()),
@@ -35,8 +37,11 @@ test "no route takes blanks alone for a name or an explanation, and each takes w
           shop.void(meg, repair, 1, text),
           shop.write_off(meg, repair, 1, text),
           shop.void_payment(meg, repair, 1, text),
+          shop.hand_over(meg, closed[0], to: text),
+          shop.hand_over(meg, closed[1], why: text),
         ].map(reply => reply.status())
-        expect statuses == if is_taken { [201, 201, 201, 200, 200, 200] } else { [400; 6] }
+        expect statuses
+          == if is_taken { [201, 201, 201, 200, 200, 200, 201, 201] } else { [400; 8] }
       }
     }
   })

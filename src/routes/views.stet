@@ -3,7 +3,7 @@ import format
 import json { Json }
 import ../record/estimate { Line }
 import ../record/payment { Method }
-import ../record/repair { Outcome, Repair, Status, can_answer, covers }
+import ../record/repair { Handover, Outcome, Repair, Status, can_answer, covers }
 import ../record/stamp { Stamp }
 import ../record/work { Voiding }
 
@@ -26,6 +26,7 @@ pub data Summary is Json {
   paid_cents: Int,
   balance_cents: Int,
   closed: ClosingView?,
+  handover: HandoverView?,
 }
 
 pub data ClosingView is Json { outcome: Outcome, note: Text, recorded: StampView }
@@ -45,6 +46,13 @@ pub fn summary(id: Str, repair: Repair) -> Summary {
     and result.closed?.note == repair.closed?.note
     and shows(result.closed?.recorded, repair.closed?.recorded)
 
+  // The watch is shown as gone exactly when it is.
+  claim if repair.handover is some(handover) {
+    result.handover == of_handover(handover)
+  } else {
+    result.handover is none
+  }
+
   Summary {
     id,
     customer: repair.owner.name,
@@ -61,6 +69,28 @@ pub fn summary(id: Str, repair: Repair) -> Summary {
         recorded: of_stamp(closing.recorded),
       }
     }),
+    handover: repair.handover.map(of_handover),
+  }
+}
+
+pub data HandoverView is Json {
+  collected_by: Text,
+  explanation: Text?,
+  balance_cents: Int,
+  recorded: StampView,
+}
+
+pub fn of_handover(handover: Handover) -> HandoverView {
+  claim result.collected_by == handover.collected_by
+    and result.explanation == handover.explanation
+    and result.balance_cents == handover.balance_cents
+    and shows(result.recorded, handover.recorded)
+
+  HandoverView {
+    collected_by: handover.collected_by,
+    explanation: handover.explanation,
+    balance_cents: handover.balance_cents,
+    recorded: of_stamp(handover.recorded),
   }
 }
 
