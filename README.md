@@ -67,7 +67,7 @@ Managers from releases that kept no order can't dismiss each other, so add a new
 | `GET /watchmakers` | manager | |
 | `PUT`, `DELETE /watchmakers/:name` | manager (not for themselves or a later one) | |
 | `POST /repairs` | watchmaker | `customer` (their account's name), `watch` |
-| `GET /repairs` | signed in | `?status=open` or `closed`, `limit`, `from` (the last page's `next`) |
+| `GET /repairs` | signed in | `?status=open` or `closed`, `waiting=collection`, `payment` or `refund`, `customer` (a name), `limit`, `from` (the last page's `next`) |
 | `GET /repairs/:id` | owner, watchmaker | |
 | `POST /repairs/:id/estimates` | watchmaker | `lines` of `item`, `kind` (`task` or `part`) and `price_cents`; `note`? |
 | `POST /repairs/:id/estimates/:number/accept`, `/decline` | owner | |

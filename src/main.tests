@@ -95,7 +95,9 @@ test "nor can a dismissed watchmaker, even by paging through their own repairs" 
     anns = "/repairs/{secret.text_at("id")}"
     _ = (shop.accept(walt, anns, 1), shop.decline(walt, anns, 1), shop.consent(walt, anns, 1, true))
     _ = shop.open_repair(meg, "walt")
-    for list in ["/repairs?limit=1", "/repairs?limit=1&status=open"] {
+    _ = (walt.get("/repairs?customer=ann"), walt.get("/repairs?customer=ann&status=open&limit=1"))
+    for filter in ["", "&status=open", "&customer=walt"] {
+      list = "/repairs?limit=1{filter}"
       next = walt.get(list).text_at("next")
       expect walt.get("{list}&from={next}").json_at("next") == "null"
     }

@@ -443,6 +443,36 @@ fn Shop.compare(self) {
   }
 }
 
+fn Record.waits_for(self, what: Str) -> Bool {
+  match what {
+    "collection" => @status == "closed" and @handover is none
+    "payment" => @status == "closed" and @balance_cents > 0
+    "refund" => @status == "closed" and @balance_cents < 0
+    else => true
+  }
+}
+
+// The manager and the owner of the repair on the bench read each list of what's waiting, both for
+// everyone and for Ann.
+fn Shop.compare_filters(self) {
+  for client in [@manager(), @clients[Int(@owner)]] {
+    visible = @records.reversed().filter(record => {
+      record.customer == client.name or @watchmakers.has(client.name)
+    })
+
+    for waiting in ["", "collection", "payment", "refund"] {
+      for customer in ["", "ann"] {
+        expected = visible.filter(record => {
+          record.waits_for(waiting) and (customer == "" or record.customer == customer)
+        })
+
+        expect shop.listed(client, "waiting={waiting}&customer={customer}")
+          == expected.map(record => record.path())
+      }
+    }
+  }
+}
+
 fn play(owner: Member, steps: [Step]) {
   shop.with_server(() => {
     walt = shop.hire("walt")
@@ -452,6 +482,7 @@ fn play(owner: Member, steps: [Step]) {
     for at, step in steps {
       model.take(step, "Step {at}")
       model.compare()
+      model.compare_filters()
     }
   })
 }

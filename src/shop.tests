@@ -178,6 +178,12 @@ pub fn billed_repair(watchmaker: TestClient, owner: TestClient, cents: Int) -> T
   repair
 }
 
+// The paths of the repairs on a page of a list.
+pub fn listed(client: TestClient, query: Str) -> List<Text> {
+  page = client.get("/repairs?{query}")
+  List.filled_by(page.int_at("repairs.size"), at => "/repairs/{page.text_at("repairs.{at}.id")}")
+}
+
 // What's been paid, and the balance, as this client reads them.
 pub fn money(client: TestClient, repair: Str) -> (Int, Int) {
   seen = client.get(repair)

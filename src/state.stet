@@ -3,16 +3,24 @@ import server/private_rows { Private }
 import server/saved_state { Tx }
 import server/store
 import ./record/history
-import ./record/repair { Repair }
+import ./record/repair { Repair, Waiting }
 import ./record/stamp { Person, Stamp }
 import ./roles
 
-pub data RepairIndexes { owner: store.Index<Text>, status: store.Index<Text> }
+pub data RepairIndexes {
+  owner: store.Index<Text>,
+  status: store.Index<Text>,
+  waiting: store.Index<Text>,
+}
 
 pub RepairIndexes is store.Indexes<Text, Private<Repair>> {
   fn add_keys(edit self, _id: Text, stored: Private<Repair>) {
     @owner.add(stored.owner)
     @status.add(stored.read_for_index(@status).status().name)
+    repair = stored.read_for_index(@waiting)
+    for waiting in Waiting.all {
+      if repair.is_waiting_for(waiting) { @waiting.add(waiting.name) }
+    }
   }
 }
 

@@ -141,6 +141,17 @@ pub fn Repair.paid(self) -> Int {
 // What the owner owes. It's negative if they've paid more than the bill.
 pub fn Repair.balance(self) -> Int { @bill() - @paid() }
 
+// What's left to do at the counter. A closed repair may be waiting for two of these at once.
+pub type Waiting = collection | payment | refund
+
+pub fn Repair.is_waiting_for(self, waiting: Waiting) -> Bool {
+  @closed is not none and match waiting {
+    :collection => @handover is none
+    :payment => @balance() > 0
+    :refund => @balance() < 0
+  }
+}
+
 fn Repair.billed_for(self, item: Str) -> Int {
   @work.sum(entry => if entry.item == item { entry.billed() } else { 0 })
 }

@@ -6,7 +6,7 @@ import server/private_rows { Private }
 import server/store
 import server/verbs { Verbs }
 import ../access
-import ../record/repair { Closing, Outcome, Repair, Status }
+import ../record/repair { Closing, Outcome, Repair, Status, Waiting }
 import ../record/stamp { Person }
 import ../record/words { NewLabel, Note }
 import ../state { State, database }
@@ -35,17 +35,38 @@ fn open(caller: Staff<Text>, request: Request, new: NewRepair) -> Response {
 }
 
 type PageSize = Int where 1 <= it <= 200
-data Wanted is http.Query { status: Status?, from: Text = "", limit: PageSize = 50 }
+
+data Wanted is http.Query {
+  status: Status?,
+  waiting: Waiting?,
+  customer: Text?,
+  from: Text = "",
+  limit: PageSize = 50,
+}
 
 data RepairList { repairs: List<views.Summary>, next: Text? }
 RepairList is Json { writes_null = true }
 
 // The newest come first.
 fn list(caller: SignedIn<Text>, request: Request, wanted: Wanted) -> RepairList {
+  viewer = access.viewer_for(caller)
+  no_repairs = RepairList { repairs: [], next: none }
+  var only_owner: Text? = viewer.only_customer()
+  if wanted.customer is some(name) {
+    // To a customer, anyone else's name is unknown, so no walk touches that person's repairs.
+    named = database.members().by_name(name) else return no_repairs
+    if only_owner is some(own_id) and own_id != named.id { return no_repairs }
+    only_owner = named.id
+  }
+
+  // Only closed repairs wait, so this spares a walk through all of them.
+  if wanted.status == :open and wanted.waiting is not none { return no_repairs }
+
   database.read(request, state => {
-    viewer = access.viewer_for(caller)
-    page = if viewer.only_customer() is some(owner) {
+    page = if only_owner is some(owner) {
       page_of(state.repairs.all_with_key(it => it.owner, owner), viewer, wanted)
+    } else if wanted.waiting is some(waiting) {
+      page_of(state.repairs.all_with_key(it => it.waiting, waiting.name), viewer, wanted)
     } else if wanted.status is some(status) {
       page_of(state.repairs.all_with_key(it => it.status, status.name), viewer, wanted)
     } else {
@@ -64,6 +85,7 @@ fn page_of<O: store.Order<Text, Private<Repair>, store.InMemory>>(
   rows.reversed().page(wanted.from, wanted.limit, (id, stored) => {
     repair = try access.read_repair(viewer, stored)
     if wanted.status is some(status) and status != repair.status() { return none }
+    if wanted.waiting is some(waiting) and not repair.is_waiting_for(waiting) { return none }
     views.summary(id, repair)
   })
 }

@@ -1,3 +1,4 @@
+import json
 import tasks
 import server/scenarios { anonymous, day, move_clock }
 import ../shop { hire, manager, open_repair, outcome, sign_up, with_server }
@@ -60,6 +61,35 @@ test "a list can be narrowed to the open or the closed repairs" with scenarios {
     }
 
     expect sign_up("bo").get("/repairs?status=open").int_at("repairs.size") == 0
+  })
+}
+
+test "a list of waiting repairs skips none when one is dealt with between pages" with scenarios {
+  with_server(() => {
+    (meg, ann) = (manager(), sign_up("ann"))
+    paths = List.filled_by(3, _ => shop.billed_repair(meg, ann, 5))
+    for path in paths { _ = shop.close(meg, path) }
+    (client, query) = each((meg, ""), (meg, "&customer=ann&status=closed"), (ann, ""))
+    next = client.get("/repairs?waiting=payment&limit=1{query}").text_at("next")
+    expect shop.pay(meg, paths[2], 5).status() == 201
+    expect shop.listed(client, "waiting=payment&from={next}{query}") == [paths[1], paths[0]]
+  })
+}
+
+test "a list finds a customer by just the names that open a repair for them" with scenarios {
+  with_server(() => {
+    (meg, zoe) = (manager(), sign_up("Zoë Ann"))
+    for name in ["ZOË ANN", "zoe\u{308} ann", " Zoë Ann ", "Zoë", "\u{0}", "z".repeat(9_000)] {
+      opened = meg.post("/repairs", json.object().put("customer", name).put("watch", "x").finish())
+      expected: List<Text> = if opened.status() == 201 { shop.listed(zoe, "") } else { [] }
+      for client in [meg, zoe] {
+        expect shop.listed(client, "customer={name.percent_encode()}") == expected
+      }
+    }
+
+    // A filter that's left empty filters nothing.
+    expect shop.listed(meg, "customer=&waiting=&status=") == shop.listed(meg, "")
+    expect not shop.listed(meg, "").is_empty()
   })
 }
 
