@@ -1,0 +1,2 @@
+
+258871848 7742 14 2 3958
