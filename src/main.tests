@@ -142,3 +142,39 @@ test "whatever fails, what was acknowledged is kept, and a retry doesn't charge 
     expect seen.int_at("agreed_estimate") == 2
   })
 }
+
+// Voids a mistaken refund, takes the rest of the bill and hands the watch over, each under its own
+// idempotency key.
+fn send_collection(meg: TestClient, repair: Str) -> (Reply, Reply, Reply) {
+  (
+    shop.void_payment(meg.with_header("idempotency-key", "void"), repair, 2),
+    shop.pay(meg.with_header("idempotency-key", "pay"), repair, 150),
+    shop.hand_over(meg.with_header("idempotency-key", "hand over"), repair),
+  )
+}
+
+test "whatever fails at collection, acknowledged money is kept, and a retry doesn't count it twice"
+    with scenarios {
+  set_time_limit(120s)
+  with_server(() => {
+    (ann, meg) = (sign_up("ann"), manager())
+    repair = shop.billed_repair(meg, ann, 200)
+    _ = (shop.pay(meg, repair, 50), shop.refund(meg, repair, 20), shop.close(meg, repair))
+
+    (voided, paid, handed_over) = simulate(() => send_collection(meg, repair))
+    saved = ann.get(repair)
+    if voided.end is :status(200) { expect saved.json_at("payments.1") == voided.body }
+    if paid.end is :status(201) { expect saved.json_at("payments.2") == paid.body }
+    if handed_over.end is :status(201) { expect saved.json_at("handover") == handed_over.body }
+
+    retries = send_collection(meg, repair)
+    expect (retries.0.status(), retries.1.status(), retries.2.status()) == (200, 201, 201)
+
+    power_loss()
+    start([])
+    seen = ann.get(repair)
+    expect seen.int_at("payments.size") == 3 and seen.int_at("paid_cents") == 200
+    expect seen.int_at("handover.balance_cents") == 0
+    expect shop.listed(meg, "waiting=collection").is_empty()
+  })
+}

@@ -1,4 +1,5 @@
-// A repair of the largest requests. slow/largest_repair.stet also has as many as a repair holds.
+// A repair of the largest requests. slow/largest_repair.stet also has as many estimates, charges
+// and parts as a repair holds.
 import ./support/whole_repair
 
 fn main() { whole_repair.run(estimates: 5, entries: 50) }

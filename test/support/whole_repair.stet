@@ -53,6 +53,29 @@ fn finish(ann: web.Client, meg: web.Client, id: Str, entries: Int) {
   _ = meg.post("/repairs/{id}/close", :json(`{"outcome":"completed"}`))
 }
 
+// Fills the list of payments, which leaves 1 owing, and sends the watch home.
+fn collect(meg: web.Client, id: Str, bill: Int) {
+  for number in 1..=200 {
+    payment = json.object()
+      .put("kind", if number % 2 == 1 { "payment" } else { "refund" })
+      .put("amount_cents", bill - 1)
+      .put("method", "transfer")
+      .put("note", longest_note())
+      .finish()
+    _ = meg.post("/repairs/{id}/payments", :json(payment))
+  }
+
+  // Each refund is voided before its payment, and the first payment stays.
+  reason = json.object().put("explanation", longest_note()).finish()
+  for number in reverse 2..=200 {
+    _ = meg.post("/repairs/{id}/payments/{number}/void", :json(reason))
+  }
+
+  handover =
+    json.object().put("collected_by", longest_label(0)).put("explanation", longest_note()).finish()
+  _ = meg.post("/repairs/{id}/handover", :json(handover))
+}
+
 // `entries` is the number of charges, and of removed parts.
 pub fn run(estimates: Int, entries: Int) {
   var server = start()
@@ -60,15 +83,19 @@ pub fn run(estimates: Int, entries: Int) {
   id = meg.post_json<Opened>("/repairs", `{"customer":"ann","watch":"Grand complication"}`).id
   fill(ann, meg, id, estimates, entries)
   finish(ann, meg, id, entries)
+  bill = (entries - 1) * top_price / 5
+  collect(meg, id, bill)
   record = ann.get("/repairs/{id}")
-  if record.json().at("bill_cents").int() != (entries - 1) * top_price / 5 {
-    panic("the bill is wrong")
-  }
+  if record.json().at("bill_cents").int() != bill { panic("the bill is wrong") }
+  if record.json().at("handover").at("balance_cents").int() != 1 { panic("the balance is wrong") }
 
   // The record is really on the disk.
   _ = exec.stop(server, :kill, 0s)
   server = start()
   if ann.get("/repairs/{id}").body != record.body { panic("the record changed") }
+
+  owing = meg.get("/repairs?waiting=payment").json()
+  if owing.at("repairs").item(0).at("id").text() != id { panic("the debt isn't listed") }
 
   // On Windows, :term is a kill.
   stopped = exec.stop(server, :term, 10s)
