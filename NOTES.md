@@ -1,10 +1,10 @@
 # Notes
 
 ## Open questions
-- **Should it take a manager to leave money owing on a watch that has gone?** Today any watchmaker may
-  void or refund a payment after the handover. So one could record a payment that never came, hand the
-  watch over and void the payment, without a manager. Each step stays on the record in their name, and
-  the repair shows in `waiting=payment`.
+- **Should part of a credit move, when the other repair can't take it all?** The ticket moves the whole
+  credit and lists no refusal for this, but that payment would break rule 13. So today the move gets 409
+  `overpayment`, and neither repair changes. That includes any move to an open repair with no accepted
+  estimate. The watchmaker can still type a refund and a payment for the part that fits.
 
 ## Rules that must always hold
 1. I'm never billed for work that's missing from the latest estimate that I accepted, and an
@@ -29,6 +29,9 @@
     is closed, and what I've paid is never below zero.
 14. A watch is handed over once at most, only after closing, and never with money owing unless a manager
     has explained why.
+15. Moving my credit never makes or loses money: both entries are recorded, for the same amount, or
+    neither is.
+16. My credit is never moved to someone else's repair.
 
 ## Other rules
 - A manager may dismiss any manager who was added before them, or make them a plain watchmaker.
@@ -72,6 +75,10 @@
   even if that leaves the owner overpaid.
 - A refund may be for anything up to what's been paid, even if that leaves money owing.
 - A payment or a refund is voided as a charge is: for good, with an explanation, and staying listed.
+- Any watchmaker may void or refund a payment after the handover, even if that leaves money owing,
+  since whoever finds a bad payment has to be able to record it.
+- Moving a credit is refused with 404 if either repair doesn't exist, then 400 if they're the same one,
+  and then `not_closed`, `no_credit`, `different_owner`, `record_full` or `overpayment`, in that order.
 - A handover is refused with `not_closed`, `already_handed_over` or `balance_due`, in that order. A
   refund that's due doesn't hold it up. It can't be undone, and keeps the balance of that moment.
 - A list's `customer` is matched as when opening a repair. An unknown name gives an empty list, and to a
