@@ -1,5 +1,5 @@
 // Why a repair refuses a change. A client gets the case's name as the error's code, apart from
-// `payment_voided`.
+// `payment_voided` and `bill_not_final`.
 
 pub table Refusal      | status: u16 | message: Literal {
   not_found            | 404         | "This repair has no entry with that number."
@@ -24,9 +24,16 @@ pub table Refusal      | status: u16 | message: Literal {
   not_closed           | 409         | "The watch can't leave until its repair is closed."
   already_handed_over  | 409         | "The watch has been handed over."
   balance_due          | 409         | "Money is owed, so it takes a manager and an explanation."
+  bill_not_final       | 409         | "A credit can't be moved until its repair is closed."
+  no_credit            | 409         | "No refund is due on this repair."
+  different_owner      | 409         | "The other repair is someone else's."
 }
 
-// The case that a client is told. Every kind of entry is `already_voided`, each in its own words.
+// The case that a client is told. Some cases share a code, each in its own words.
 pub fn Refusal.code(self) -> Refusal {
-  if self is :payment_voided { :already_voided } else { self }
+  match self {
+    :payment_voided => :already_voided
+    :bill_not_final => :not_closed
+    else => self
+  }
 }

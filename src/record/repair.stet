@@ -469,6 +469,71 @@ pub fn Repair.void_payment(
   @payments[at].voided = Voiding { explanation, recorded }
 }
 
+// Refunds what's due on this repair, pays that towards `other`, and returns the amount.
+pub fn Repair.move_credit(
+  edit self,
+  edit other: Repair,
+  refund_note: Note,
+  payment_note: Note,
+  recorded: Stamp,
+) -> Amount {
+  // A credit goes to any of its owner's repairs that could take it as a payment, and to no other.
+  claim succeeds
+    == (old @closed is not none
+      and owed(old self) < 0
+      and other.owner.id == @owner.id
+      and old @payments.size < 200
+      and (old other).payments.size < 200
+      and payment.net((old other).payments) - owed(old self) <= most_to_pay(old other))
+  claim if succeeds {
+    @payments
+      == old @payments + [
+        Payment {
+          kind: :refund,
+          amount_cents: result,
+          method: :other,
+          note: refund_note,
+          recorded,
+          voided: none,
+        },
+      ]
+  }
+
+  claim if succeeds {
+    other.payments
+      == (old other).payments + [
+        Payment {
+          kind: :payment,
+          amount_cents: result,
+          method: :other,
+          note: payment_note,
+          recorded,
+          voided: none,
+        },
+      ]
+  }
+
+  // All of it moves or none does, and the owner owes no more and no less in all.
+  claim if succeeds { owed(self) == 0 } else { self == old self and other == old other }
+  claim owed(self) + owed(other) == owed(old self) + owed(old other)
+  claim self == Repair { ..old self, payments: @payments }
+  claim other == Repair { ..old other, payments: other.payments }
+
+  if @closed is none { fail Refusal.bill_not_final }
+  credit = -@balance()
+  if credit <= 0 { fail Refusal.no_credit }
+  if other.owner.id != @owner.id { fail Refusal.different_owner }
+  if max(@payments.size, other.payments.size) >= payment.max_entries { fail Refusal.record_full }
+
+  // Voided refunds can leave a credit that's too large for one entry, and so for any estimate.
+  amount_cents = Amount.of(credit) else fail Refusal.overpayment
+
+  // The payment goes first, since only it can still be refused.
+  other.record_payment(:payment, amount_cents, :other, payment_note, recorded)
+  @record_payment(:refund, amount_cents, :other, refund_note, recorded)
+  amount_cents
+}
+
 pub fn Repair.hand_over(
   edit self,
   take collected_by: Label,
