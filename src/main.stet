@@ -19,6 +19,7 @@ import ./record/repair { Repair }
 import ./roles
 import ./routes/accounts
 import ./routes/bill
+import ./routes/credit
 import ./routes/estimates
 import ./routes/handover
 import ./routes/parts
@@ -46,6 +47,7 @@ fn add_routes(edit router: http.Router<Text>) {
   bill.add_routes(edit router)
   parts.add_routes(edit router)
   payments.add_routes(edit router)
+  credit.add_routes(edit router)
   handover.add_routes(edit router)
   router.health("/healthz", () => true)
 }

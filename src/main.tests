@@ -35,6 +35,9 @@ fn set_up_customer(name: Str) -> Customer {
   _ = shop.close(meg, shop.open_repair(meg, name))
   collected = shop.open_repair(meg, name)
   _ = (shop.close(meg, collected), shop.hand_over(meg, collected, to: "{name} senior"))
+  overpaid = shop.closed_repair(meg, owner, bill: 1, paid: 2)
+  _ = shop.move_credit(meg, overpaid, shop.agreed_repair(meg, owner, "{name} clean", 9))
+  _ = shop.void_payment(meg, overpaid, 2)  // so that a search has a credit to move
   Customer {
     people: [owner],
     staff: [meg],
@@ -46,6 +49,7 @@ fn set_up_customer(name: Str) -> Customer {
       "/repairs/:id/work/*",
       "POST /repairs/:id/parts/*",
       "/repairs/:id/payments/*",
+      "POST /repairs/:id/move-credit",
       "POST /repairs/:id/handover",
     ],
     leavers: [(spare, spare.new_request("POST", "/logout", ""))],

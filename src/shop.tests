@@ -164,6 +164,12 @@ pub fn void_payment(
   watchmaker.post("{repair}/payments/{number}/void", json.object().put("explanation", why).finish())
 }
 
+pub fn id_of(repair: Str) -> Text { repair.trim_prefix("/repairs/") }
+
+pub fn move_credit(watchmaker: TestClient, from: Str, to: Str) -> Reply {
+  watchmaker.post("{from}/move-credit", json.object().put("to", id_of(to)).finish())
+}
+
 pub fn hand_over(watchmaker: TestClient, repair: Str, why: Str? = none, to: Str = "Ann") -> Reply {
   var body = json.object().put("collected_by", to)
   if why is some(explanation) { body = body.put("explanation", explanation) }
@@ -175,6 +181,28 @@ pub fn billed_repair(watchmaker: TestClient, owner: TestClient, cents: Int) -> T
   repair = open_repair(watchmaker, owner.name)
   _ = (quote(watchmaker, repair, [("clean", cents)]), accept(owner, repair, 1))
   expect charge(watchmaker, repair, "clean", cents).status() == 201
+  repair
+}
+
+// Returns the path of a new repair, whose owner has accepted an estimate for this item.
+pub fn agreed_repair(watchmaker: TestClient, owner: TestClient, item: Str, cents: Int) -> Text {
+  repair = open_repair(watchmaker, owner.name)
+  _ = quote(watchmaker, repair, [(item, cents)])
+  expect accept(owner, repair, 1).status() == 200
+  repair
+}
+
+// Returns the path of a new repair, which is closed with this bill and one payment.
+pub fn closed_repair(
+  watchmaker: TestClient,
+  owner: TestClient,
+  bill: Int,
+  paid: Int,
+  ending: Str = "completed",
+) -> Text {
+  repair = agreed_repair(watchmaker, owner, "Service", max(bill, paid))
+  _ = (pay(watchmaker, repair, paid), charge(watchmaker, repair, "Service", bill))
+  expect close(watchmaker, repair, ending).int_at("balance_cents") == bill - paid
   repair
 }
 

@@ -1,4 +1,4 @@
-// The one path by which a route changes a repair.
+// The one path by which a route changes a single repair.
 import error
 import json { Json }
 import server/http { Request, Response }
@@ -42,10 +42,12 @@ pub inline fn apply(
   change: pure fn(edit Repair, Stamp) -> Response fails Refusal,
 ) -> Response {
   var repair = access.find_repair(state, access.writer_for(tx), id)
-  response = change(edit repair, access.stamp_of(tx)) catch refusal {
-    fail error.new(refusal.status, "{refusal.message}", code: "{refusal.code()}")
-  }
+  response = change(edit repair, access.stamp_of(tx)) catch refusal { fail error_for(refusal) }
 
   state.repairs.put(id, Private(repair.owner.id, repair))
   response
+}
+
+pub fn error_for(refusal: Refusal) -> error.Error {
+  error.new(refusal.status, "{refusal.message}", code: "{refusal.code()}")
 }

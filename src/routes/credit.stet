@@ -1,0 +1,50 @@
+// The route that puts one repair's credit towards another. No other route changes two repairs.
+import error
+import json { Json }
+import server/http { Created, Reply, Request, Response, Staff }
+import server/private_rows { Private }
+import server/saved_state { Tx }
+import server/verbs { Verbs }
+import ../access
+import ../record/payment { Amount }
+import ../record/words { Note }
+import ../state { State, database }
+import ./changes
+
+pub fn add_routes(edit router: http.Router<Text>) {
+  router.write("POST /repairs/:id/move-credit", move_credit)
+}
+
+data Destination is Json { to: Text }
+data Moved is Json { amount_cents: Amount }
+
+fn move_credit(
+  caller: Staff<Text>,
+  request: Request,
+  id: Str,
+  destination: Destination,
+) -> Response {
+  database.write(request, caller, (state, tx) => {
+    Created(Moved { amount_cents: move_between(edit state, tx, id, destination.to) }).respond()
+  })
+}
+
+fn move_between(edit state: State, tx: Tx, from_id: Str, to_id: Str) -> Amount {
+  viewer = access.writer_for(tx)
+  var from = access.find_repair(state, viewer, from_id)
+  var to = access.find_repair(state, viewer, to_id)
+  if to_id == from_id {
+    fail error.with_field(error.bad_request("must be another repair"), "to")
+  }
+
+  refund_note: Note = "Moved to repair {to_id}"
+  payment_note: Note = "Moved from repair {from_id}"
+  stamp = access.stamp_of(tx)
+  amount_cents = from.move_credit(edit to, refund_note, payment_note, stamp) catch refusal {
+    fail changes.error_for(refusal)
+  }
+
+  state.repairs.put(from_id, Private(from.owner.id, from))
+  state.repairs.put(to_id, Private(to.owner.id, to))
+  amount_cents
+}
