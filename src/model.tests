@@ -16,6 +16,9 @@ type Ending = completed | canceled | abandoned
 // one.
 type Member = ann | bo | walt
 
+// The member whose repair starts on the bench owns a second one too.
+type Target = second | first_of(Member)
+
 // Those up to `close` are taken on the repair that was last turned to.
 type Step =
   | quote(clean: Price?, spring: Price?)
@@ -27,10 +30,12 @@ type Step =
   | settle(Position, Disposal)
   | pay(is_refund: Bool, cents: Sum, way: Way)
   | void_payment(Position)
+  | move_credit(Target)
   | hand_over(is_explained: Bool)
   | close(Ending)
   | crash
   | turn_to(Member)
+  | turn_to_second
   | hand_to(Member)
   | appoint(Member)
   | dismiss(Member)
@@ -189,23 +194,7 @@ fn Record.apply(edit self, step: Step, words: Str, signed: Signed, is_manager: B
       @parts[at].settled = signed
       if disposal is :written_off { @parts[at].explanation = words }
     }
-    :pay(is_refund, amount_cents, way) => {
-      agreed = @estimates.last_where(offer => offer.status == "accepted")?.total_cents else 0
-      limit = if @status == "open" { agreed } else { @bill_cents }
-      room = if is_refund { @paid_cents } else { limit - @paid_cents }
-      if amount_cents > room { return false }
-      (number, kind) = (@payments.size + 1, kind_of(is_refund))
-      @payments.push(Money {
-        number,
-        kind,
-        amount_cents,
-        method: way.name,
-        note: words,
-        recorded: signed,
-      })
-
-      @paid_cents += if is_refund { -amount_cents } else { amount_cents }
-    }
+    :pay(is_refund, cents, way) => return @pay(is_refund, cents, way, words, signed)
     :void_payment(at) => {
       edit entry = @payments.get(at) else return false
       change = if entry.kind == "refund" { entry.amount_cents } else { -entry.amount_cents }
@@ -238,6 +227,46 @@ fn Record.apply(edit self, step: Step, words: Str, signed: Signed, is_manager: B
   }
 
   true
+}
+
+fn Record.pay(
+  edit self,
+  is_refund: Bool,
+  amount_cents: Int,
+  way: Way,
+  words: Str,
+  signed: Signed,
+) -> Bool {
+  agreed = @estimates.last_where(offer => offer.status == "accepted")?.total_cents else 0
+  limit = if @status == "open" { agreed } else { @bill_cents }
+  room = if is_refund { @paid_cents } else { limit - @paid_cents }
+  if amount_cents > room { return false }
+  (number, kind) = (@payments.size + 1, kind_of(is_refund))
+  @payments.push(Money {
+    number,
+    kind,
+    amount_cents,
+    method: way.name,
+    note: words,
+    recorded: signed,
+  })
+
+  @paid_cents += if is_refund { -amount_cents } else { amount_cents }
+  @balance_cents = @bill_cents - @paid_cents
+  true
+}
+
+// Returns the refusal's code, if there is one. A move is a refund and a payment, so it's under
+// their limits.
+fn Record.move_credit(edit self, edit other: Record, signed: Signed) -> Text? {
+  if @status == "open" { return "not_closed" }
+  if @balance_cents >= 0 { return "no_credit" }
+  if other.customer != @customer { return "different_owner" }
+  cents = -@balance_cents
+  if not other.pay(false, cents, :other, "Moved from repair {@id}", signed) { return "overpayment" }
+  is_refunded = @pay(true, cents, :other, "Moved to repair {other.id}", signed)
+  expect is_refunded
+  none
 }
 
 fn Record.unanswered_status(self, at: Int) -> Text {
@@ -359,22 +388,30 @@ fn take_step(client: TestClient, edit record: Record, step: Step, words: Str, is
 
 type Shop {
   clients: List<TestClient>,  // each Member's, and then each manager's, in order
-  records: List<Record>,      // each Member's
+  records: List<Record>,      // each Member's, and then the second one
   watchmakers: Set<Text>,
-  owner: Member,           // whose repair is on the bench
+  bench: Int,              // the position of the repair that's on the bench
   worker: Member = :walt,  // who takes the shop's steps, unless the manager has to
 }
 
 fn Shop.manager(self) -> TestClient { @clients[@clients.size - 1] }
+
+fn Shop.owner(self) -> TestClient {
+  @clients.first_where(client => client.name == @records[@bench].customer) else panic("no owner")
+}
+
+fn Shop.watchmaker(self) -> TestClient {
+  if @watchmakers.has(@worker.name) { @clients[Int(@worker)] } else { @manager() }
+}
 
 // Everyone who mustn't take a step on the repair tries to, before someone who may.
 fn Shop.work_on_repair(edit self, step: Step, words: Str) {
   is_owners = step is :answer(_, _) | :consent(_, _)
   for client in @clients {
     is_watchmaker = @watchmakers.has(client.name)
-    if (if is_owners { client.name == @owner.name } else { is_watchmaker }) { continue }
+    if (if is_owners { client.name == @owner().name } else { is_watchmaker }) { continue }
 
-    status = send(client, @records[Int(@owner)], step, words).status()
+    status = send(client, @records[@bench], step, words).status()
     match (is_owners, is_watchmaker) {
       (true, true) => expect status is 403 | 404 | 409
       (true, false) => expect status == 404
@@ -382,16 +419,43 @@ fn Shop.work_on_repair(edit self, step: Step, words: Str) {
     }
   }
 
-  client = if is_owners {
-    @clients[Int(@owner)]
-  } else if @watchmakers.has(@worker.name) {
-    @clients[Int(@worker)]
-  } else {
-    @manager()
+  client = if is_owners { @owner() } else { @watchmaker() }
+  is_manager = client.name == @manager().name
+  take_step(client, edit @records[@bench], step, words, is_manager)
+}
+
+fn Shop.move_credit(edit self, to_at: Int) {
+  var from = copy @records[@bench], to = copy @records[to_at]
+  for client in @clients.filter(client => not @watchmakers.has(client.name)) {
+    expect shop.move_credit(client, from.path(), to.path()).status() == 403
   }
 
-  is_manager = client.name == @manager().name
-  take_step(client, edit @records[Int(@owner)], step, words, is_manager)
+  client = @watchmaker()
+  move_clock(minute)
+  sent = Moment.from_ms(checkpoint().at)
+  reply = shop.move_credit(client, from.path(), to.path())
+  if to_at == @bench {
+    expect reply.status() == 400
+    return
+  }
+
+  // This reply has no stamp, so the exact time comes from the new refund.
+  var at = sent
+  if reply.status() < 300 {
+    at = json.decode<Moment>(
+      client.get(from.path()).json_at("payments.{from.payments.size}.recorded.at")
+    )
+    expect sent <= at <= Moment.from_ms(checkpoint().at)
+  }
+
+  credit = -from.balance_cents
+  match from.move_credit(edit to, Signed { by: client.name, at }) {
+    some(code) => expect shop.outcome(reply) == "409 {code}"
+    none => expect reply.status() == 201 and reply.int_at("amount_cents") == credit
+  }
+
+  @records[@bench] = from
+  @records[to_at] = to
 }
 
 fn Shop.take(edit self, step: Step, words: Str) {
@@ -400,7 +464,10 @@ fn Shop.take(edit self, step: Step, words: Str) {
       kill()
       start([])
     }
-    :turn_to(member) => @owner = member
+    :move_credit(:first_of(member)) => @move_credit(Int(member))
+    :move_credit(:second) => @move_credit(@records.size - 1)
+    :turn_to(member) => @bench = Int(member)
+    :turn_to_second => @bench = @records.size - 1
     :hand_to(member) => @worker = member
     :appoint(member) => {
       expect @manager().put("/watchmakers/{member}", "").status() == 204
@@ -455,7 +522,7 @@ fn Record.waits_for(self, what: Str) -> Bool {
 // The manager and the owner of the repair on the bench read each list of what's waiting, both for
 // everyone and for Ann.
 fn Shop.compare_filters(self) {
-  for client in [@manager(), @clients[Int(@owner)]] {
+  for client in [@manager(), @owner()] {
     visible = @records.reversed().filter(record => {
       record.customer == client.name or @watchmakers.has(client.name)
     })
@@ -477,8 +544,8 @@ fn play(owner: Member, steps: [Step]) {
   shop.with_server(() => {
     walt = shop.hire("walt")
     clients: List<TestClient> = [shop.sign_up("ann"), shop.sign_up("bo"), walt, shop.manager()]
-    records = Member.all.map(member => open(walt, member.name))
-    var model = Shop { clients, records, watchmakers: Set.of(["walt", "meg"]), owner }
+    records = Member.all.map(member => open(walt, member.name)) + [open(walt, owner.name)]
+    var model = Shop { clients, records, watchmakers: Set.of(["walt", "meg"]), bench: Int(owner) }
     for at, step in steps {
       model.take(step, "Step {at}")
       model.compare()
@@ -596,4 +663,52 @@ test "it agrees on whatever follows a closing" (owner: Member, is_with_manager: 
   set_time_limit(120s)
   worker: Step = if is_with_manager { :dismiss(:walt) } else { :hand_to(:walt) }
   play(owner, under_way + to_the_counter + [worker] + steps)
+}
+
+// These go on from `under_way` to a closed repair with a refund of 2 due. Its owner has accepted an
+// estimate of 3 for their second one.
+const in_credit: List<Step> = [
+  :pay(false, 3, :card),
+  :settle(0, :returned),
+  :close(:canceled),
+  :turn_to_second,
+  :quote(3, none),
+  :answer(true, 0),
+]
+
+test "it agrees as a credit goes to a second repair and comes back, even a watchmaker's own"
+    with scenarios {
+  owner = each(Member.ann, :walt)
+  steps: List<Step> = [
+    :move_credit(:first_of(owner)),
+    :turn_to(owner),
+    :move_credit(:first_of(owner)),
+    :move_credit(:first_of(:bo)),
+    :move_credit(:second),
+    :crash,
+    :move_credit(:second),
+    :void_payment(1),
+    :move_credit(:second),
+    :pay(true, 3, :cash),
+    :turn_to_second,
+    :charge(:clean, 1),
+    :close(:completed),
+    :move_credit(:first_of(owner)),
+  ]
+
+  play(owner, under_way + in_credit + steps)
+}
+
+type FewSteps = List<Step> where it.size <= 8
+
+// Random steps seldom leave a credit, so these begin with one, and try to move it after each step.
+test "it agrees on whether a credit can be moved" (owner: Member, steps: FewSteps) with scenarios {
+  set_time_limit(120s)
+  var tries: List<Step> = []
+  for at, step in steps {
+    bench: Step = if at % 2 == 0 { :turn_to_second } else { :turn_to(owner) }
+    tries += [bench, step, :turn_to(owner), :move_credit(:second)]
+  }
+
+  play(owner, under_way + in_credit + tries)
 }
