@@ -182,3 +182,26 @@ test "whatever fails at collection, acknowledged money is kept, and a retry does
     expect shop.listed(meg, "waiting=collection").is_empty()
   })
 }
+
+test "whatever fails, a credit is moved whole or not at all, and a retry doesn't move it twice"
+    with scenarios {
+  set_time_limit(120s)
+  with_server(() => {
+    (ann, meg) = (sign_up("ann"), manager())
+    from = shop.closed_repair(meg, ann, bill: 10, paid: 40)
+    to = shop.agreed_repair(meg, ann, "clean", 200)
+    with_key = meg.with_header("idempotency-key", "move")
+
+    moved = simulate(() => shop.move_credit(with_key, from, to))
+    paid = (shop.money(ann, from).0, shop.money(ann, to).0)
+    expect paid == (10, 30) or (paid == (40, 0) and moved.end is not :status(201))
+
+    retry = shop.move_credit(with_key, from, to)
+    expect retry.status() == 201 and retry.int_at("amount_cents") == 30
+
+    power_loss()
+    start([])
+    expect shop.money(ann, from) == (10, 0) and shop.money(ann, to) == (30, -30)
+    expect ann.get(from).int_at("payments.size") == 2 and ann.get(to).int_at("payments.size") == 1
+  })
+}

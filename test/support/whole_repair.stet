@@ -1,4 +1,4 @@
-// Takes one repair from start to end through the built server, on real sockets and files, with the
+// Takes repairs from start to end through the built server, on real sockets and files, with the
 // largest request for each route.
 import exec
 import json { Json }
@@ -53,16 +53,20 @@ fn finish(ann: web.Client, meg: web.Client, id: Str, entries: Int) {
   _ = meg.post("/repairs/{id}/close", :json(`{"outcome":"completed"}`))
 }
 
+fn record_money(meg: web.Client, id: Str, kind: Str, cents: Int) {
+  payment = json.object()
+    .put("kind", kind)
+    .put("amount_cents", cents)
+    .put("method", "transfer")
+    .put("note", longest_note())
+    .finish()
+  _ = meg.post("/repairs/{id}/payments", :json(payment))
+}
+
 // Fills the list of payments, which leaves 1 owing, and sends the watch home.
 fn collect(meg: web.Client, id: Str, bill: Int) {
   for number in 1..=200 {
-    payment = json.object()
-      .put("kind", if number % 2 == 1 { "payment" } else { "refund" })
-      .put("amount_cents", bill - 1)
-      .put("method", "transfer")
-      .put("note", longest_note())
-      .finish()
-    _ = meg.post("/repairs/{id}/payments", :json(payment))
+    record_money(meg, id, if number % 2 == 1 { "payment" } else { "refund" }, bill - 1)
   }
 
   // Each refund is voided before its payment, and the first payment stays.
@@ -102,4 +106,44 @@ pub fn run(estimates: Int, entries: Int) {
   if stopped is not :exited(0) and Process.system() is not :windows {
     panic("the server didn't stop cleanly")
   }
+}
+
+// Returns the id of a closed repair that has room for just one more payment or refund.
+fn prepaid_repair(
+  ann: web.Client,
+  meg: web.Client,
+  estimates: Int,
+  entries: Int,
+  each_deposit: Int,
+) -> Text {
+  id = meg.post_json<Opened>("/repairs", `{"customer":"ann","watch":"Grand complication"}`).id
+  fill(ann, meg, id, estimates, entries)
+  for _ in 0..199 { record_money(meg, id, "payment", each_deposit) }
+  finish(ann, meg, id, entries)
+  id
+}
+
+// Moves a credit between two such repairs.
+pub fn run_move(estimates: Int, entries: Int) {
+  var server = start()
+  (ann, meg) = (sign_in("/join", "ann"), sign_in("/login", "meg"))
+  bill = (entries - 1) * top_price / 5
+  deposit = bill / 199 + 1
+  from = prepaid_repair(ann, meg, estimates, entries, deposit)
+  to = prepaid_repair(ann, meg, estimates, entries, 1)
+  credit = 199 * deposit - bill
+  moved = meg.post("/repairs/{from}/move-credit", :json(json.object().put("to", to).finish()))
+  if moved.json().at("amount_cents").int() != credit { panic("the amount is wrong") }
+
+  _ = exec.stop(server, :kill, 0s)
+  server = start()
+  if ann.get("/repairs/{from}").json().at("paid_cents").int() != bill {
+    panic("the refund is lost")
+  }
+
+  if ann.get("/repairs/{to}").json().at("paid_cents").int() != 199 + credit {
+    panic("the payment is lost")
+  }
+
+  _ = exec.stop(server, :kill, 0s)
 }
