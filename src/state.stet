@@ -88,6 +88,17 @@ pub State is saved_state.Stored {
     kept_limit = tx.keeps_rule("no payment goes past the estimate or the final bill", within_limit)
     proved require kept_limit
 
+    credit_stays = all_edits(before, after, (from_was, from) => {
+      all_edits(before, after, (to_was, to) => {
+        from.owner.id == to.owner.id
+          or not (history.adds_money(from_was, from, :refund)
+            and history.adds_money(to_was, to, :payment))
+      })
+    })
+
+    kept_credit = tx.keeps_rule("no credit is moved to someone else's repair", credit_stays)
+    proved require kept_credit
+
     leaves_paid_for = all_edits(before, after, (was, now) => {
       history.hands_over_fairly(was, now, tx.role >= roles.manager)
     })

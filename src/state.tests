@@ -3,6 +3,7 @@
 // another can't cover for that one.
 import server/members
 import ./record/estimate { Line }
+import ./record/payment
 import ./record/repair { Closing }
 import ./record/samples {
   answered, by, charged, ended, gone, paid, quoted, repair_of, settled, with_part_out,
@@ -16,6 +17,7 @@ const never_rewritten = "the record is never rewritten"
 const owner_only = "nobody decides for the owner"
 const shop_only = "only a watchmaker records the shop's side"
 const no_overpayment = "no payment goes past the estimate or the final bill"
+const own_credit = "no credit is moved to someone else's repair"
 const manager_only = "only a manager lets a watch go with money owing"
 const true_stamps = "each entry says who made it, and when"
 const no_new_manager = "no request makes anyone a manager"
@@ -204,6 +206,26 @@ test "no payment goes past the accepted estimate, or the bill once it's closed" 
   prepaid.answer(1, :accepted, by("ann"))
   expect verdict("walt", unpaid, prepaid)
     == if price_cents < 200 { no_overpayment } else { allowed }
+}
+
+test "no change refunds one owner and pays for another" {
+  (owner, kind) = (each("ann", "bo"), each(payment.Kind.all))
+  var other = repair_of(owner)
+  other.write_estimate([Line { item: "clean", kind: :task, price_cents: 9 }], "", by("walt"))
+  other.answer(0, :accepted, by(owner))
+  (anns, other_id) = (paid(charged(5), 7), each("0", "2"))
+
+  var before = State {}
+  before.repairs.put("1", Private("ann", anns))
+  before.repairs.put(other_id, Private(owner, other))
+  var after = copy before
+  after.repairs.put("1", Private("ann", paid(anns, 2, kind)))
+  after.repairs.put(other_id, Private(owner, paid(other, 2)))
+
+  var tx = saved_state.fake_tx("walt", Moment.epoch(), roles.watchmaker)
+  saved_state.run_rules(before, after, edit tx)
+  broken = if tx.broken_rule is some(rule) { "{rule.text()}" } else { allowed }
+  expect broken == if owner == "bo" and kind is :refund { own_credit } else { allowed }
 }
 
 test "only a watchmaker hands a watch over, and that's never rewritten" {

@@ -84,6 +84,11 @@ pub fn takes_no_overpayment(was: Repair, now: Repair) -> Bool {
     or paid_on(now) <= limit
 }
 
+// Returns whether there's a new entry of this kind among the payments.
+pub fn adds_money(was: Repair, now: Repair, kind: payment.Kind) -> Bool {
+  any at in was.payments.size..now.payments.size { now.payments[at].kind == kind }
+}
+
 // Returns whether any new handover has the true balance, and leaves nothing owing unless a manager
 // explains it.
 pub fn hands_over_fairly(was: Repair, now: Repair, is_by_manager: Bool) -> Bool {

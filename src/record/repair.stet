@@ -486,38 +486,22 @@ pub fn Repair.move_credit(
       and (old other).payments.size < 200
       and payment.net((old other).payments) - owed(old self) <= most_to_pay(old other))
   claim if succeeds {
-    @payments
-      == old @payments + [
-        Payment {
-          kind: :refund,
-          amount_cents: result,
-          method: :other,
-          note: refund_note,
-          recorded,
-          voided: none,
-        },
-      ]
+    gains_entry(old self, self, :refund, result, recorded)
+      and @payments.last() is some(entry)
+      and entry.method is :other
+      and entry.note == refund_note
   }
 
   claim if succeeds {
-    other.payments
-      == (old other).payments + [
-        Payment {
-          kind: :payment,
-          amount_cents: result,
-          method: :other,
-          note: payment_note,
-          recorded,
-          voided: none,
-        },
-      ]
+    gains_entry(old other, other, :payment, result, recorded)
+      and other.payments.last() is some(entry)
+      and entry.method is :other
+      and entry.note == payment_note
   }
 
   // All of it moves or none does, and the owner owes no more and no less in all.
   claim if succeeds { owed(self) == 0 } else { self == old self and other == old other }
   claim owed(self) + owed(other) == owed(old self) + owed(old other)
-  claim self == Repair { ..old self, payments: @payments }
-  claim other == Repair { ..old other, payments: other.payments }
 
   if @closed is none { fail Refusal.bill_not_final }
   credit = -@balance()
@@ -532,6 +516,23 @@ pub fn Repair.move_credit(
   other.record_payment(:payment, amount_cents, :other, payment_note, recorded)
   @record_payment(:refund, amount_cents, :other, refund_note, recorded)
   amount_cents
+}
+
+// The only difference is one more payment or refund, which isn't voided.
+pub spec fn gains_entry(
+  was: Repair,
+  now: Repair,
+  kind: payment.Kind,
+  cents: Int,
+  recorded: Stamp,
+) -> Bool {
+  entry = now.payments.last() else return false
+  now == Repair { ..was, payments: now.payments }
+    and now.payments == was.payments + [entry]
+    and entry.kind == kind
+    and entry.amount_cents == cents
+    and entry.recorded == recorded
+    and entry.voided is none
 }
 
 pub fn Repair.hand_over(

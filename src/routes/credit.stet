@@ -6,7 +6,10 @@ import server/private_rows { Private }
 import server/saved_state { Tx }
 import server/verbs { Verbs }
 import ../access
-import ../record/payment { Amount }
+import ../record/history
+import ../record/payment { Amount, Kind }
+import ../record/repair
+import ../record/stamp { Stamp }
 import ../record/words { Note }
 import ../state { State, database }
 import ./changes
@@ -30,6 +33,18 @@ fn move_credit(
 }
 
 fn move_between(edit state: State, tx: Tx, from_id: Str, to_id: Str) -> Amount {
+  // Both entries are stored, for the amount that's reported and for one owner, or neither is.
+  claim if succeeds {
+    stores(old state, state, from_id, :refund, result, access.stamp_of(tx))
+      and stores(old state, state, to_id, :payment, result, access.stamp_of(tx))
+      and state.repairs.row(from_id)?.owner == state.repairs.row(to_id)?.owner
+  }
+
+  claim every id: Text {
+    (succeeds and (id == from_id or id == to_id))
+      or identical(state.repairs.row(id), (old state).repairs.row(id))
+  }
+
   viewer = access.writer_for(tx)
   var from = access.find_repair(state, viewer, from_id)
   var to = access.find_repair(state, viewer, to_id)
@@ -47,4 +62,15 @@ fn move_between(edit state: State, tx: Tx, from_id: Str, to_id: Str) -> Amount {
   state.repairs.put(from_id, Private(from.owner.id, from))
   state.repairs.put(to_id, Private(to.owner.id, to))
   amount_cents
+}
+
+// The stored repair has gained this entry, within the limit on payments, and nothing else.
+spec fn stores(before: State, after: State, id: Str, kind: Kind, cents: Int, stamp: Stamp) -> Bool {
+  (some(was), some(now)) = (before.repairs.row(id), after.repairs.row(id)) else return false
+  reader = private_rows.read_as(was.owner)
+  (some(old_repair), some(new_repair)) = (was.read(reader), now.read(reader)) else return false
+  now.owner == was.owner
+    and new_repair.owner.id == now.owner
+    and repair.gains_entry(old_repair, new_repair, kind, cents, stamp)
+    and history.takes_no_overpayment(old_repair, new_repair)
 }
