@@ -63,6 +63,19 @@ and handover are copied in from paper. Those entries get the time that they're m
 date in the `note` or the `explanation`. Back up the data first, since an earlier release won't start
 on it once it has a payment or a handover.
 
+## Putting a credit towards another watch
+
+When a closed repair has a refund due, `POST /repairs/:id/move-credit` with `{"to":"ID"}` moves all of it
+to another of that owner's repairs, open or closed, whether or not either watch has gone home. The reply
+is 201, as in `{"amount_cents":35000}`.
+
+- This repair gets a refund, noted `Moved to repair ID`, and the other a payment, noted `Moved from
+  repair ID`. Both have the method `other`. Each is voided on its own, so to undo a move, void both.
+- It gets 404 if either repair doesn't exist, and 400 if they're the same one. Otherwise it gets the first
+  409 that applies: `not_closed`, `no_credit`, `different_owner`, `record_full` or `overpayment`.
+- **The other repair has to be able to take the whole credit,** under the limit on any payment (above).
+  If it can't, the move gets `overpayment` and nothing moves. To move a part, type a refund and a payment.
+
 ## Replacing the manager
 
 Do this when a manager leaves, or if their password is lost or stolen.
@@ -104,6 +117,7 @@ Managers from releases that kept no order can't dismiss each other, so add a new
 | `POST /repairs/:id/close` | watchmaker | `outcome` (`completed`, `canceled` or `abandoned`), `note`? |
 | `POST /repairs/:id/payments` | watchmaker | `kind` (`payment` or `refund`), `amount_cents`, `method` (`cash`, `card`, `transfer` or `other`), `note`? |
 | `POST /repairs/:id/payments/:number/void` | watchmaker | `explanation` |
+| `POST /repairs/:id/move-credit` | watchmaker | `to` (the id of another of that owner's repairs) |
 | `POST /repairs/:id/handover` | watchmaker, or manager if money is owed | `collected_by`, `explanation`? (needed if money is owed) |
 | `GET /healthz` | anyone | |
 
@@ -122,6 +136,8 @@ Of every stored repair, whichever route changes it:
   returned, kept or written off.
 - A change that records a payment leaves what's been paid within the latest accepted estimate, or
   within the bill if the repair is closed. What's been paid is never below zero.
+- No change records a refund on one owner's repair and a payment on another's, so a credit is never moved
+  to someone else. That doesn't stop a watchmaker from typing the two separately.
 - A watch is handed over at most once, only after closing, and with its true balance at that moment.
   If that's above zero, a manager did it and gave an explanation.
 - A repair starts with no answers, consents or payments, and only a change made by its owner adds or
@@ -149,6 +165,18 @@ These three are about the repair's own methods, and the values that each route p
 request gets that far, on the repair that it names, and that the result is then saved, is only tested.
 So is the limit on a flood of consents (NOTES.md), and that it never holds up a withdrawal. So are a
 refusal's code, and that the handover's route tells the method when it's a manager who asks.
+
+Of moving a credit:
+
+- The first repair gets a refund and the second a payment, for the same amount and with the same name and
+  time, or neither does. Nothing else changes, on those or on any other repair.
+- That amount is the whole credit, so the first repair's balance is then 0, and the two balances add up
+  to what they did before.
+- Given two repairs, the move is refused exactly when one of the five reasons for a 409 applies.
+
+The first is about the stored repairs, and the other two about the repair's own method. That the route
+calls it on the repairs that were named, the 404 and the 400, which code is given, the notes' words and
+the reply are only tested. So is that a crash or a retry leaves both entries or neither, once.
 
 Of what people read:
 
