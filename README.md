@@ -128,6 +128,10 @@ which takes effect each time that it's sent.
 
 ## What's proved
 
+The proofs are about the record. They can't tell whether a part was really returned, or money really paid.
+"The owner" is the account that the repair was opened for. Anyone, even a watchmaker, can sign up under
+any free name, so only the check at the counter ties that account to the watch's real owner.
+
 Of every stored repair, whichever route changes it:
 
 - Everything on a bill is on the latest accepted estimate, and neither the bill nor any item on it
@@ -139,7 +143,8 @@ Of every stored repair, whichever route changes it:
 - No change records a refund on one owner's repair and a payment on another's, so a credit is never moved
   to someone else. That doesn't stop a watchmaker from typing the two separately.
 - A watch is handed over at most once, only after closing, and with its true balance at that moment.
-  If that's above zero, a manager did it and gave an explanation.
+  If that's above zero, a manager did it and gave an explanation. Any watchmaker can still void or refund
+  a payment afterwards, which may leave money owing.
 - A repair starts with no answers, consents or payments, and only a change made by its owner adds or
   alters an answer or a consent.
 - Only a watchmaker opens a repair, writes an estimate, records or voids work or money, removes or
@@ -147,7 +152,8 @@ Of every stored repair, whichever route changes it:
 - Each new entry has the id and name of the account that made the change, and that change's time.
 - No repair is removed or given to another owner. Its estimates, answers, charges, parts, payments,
   refunds and handover are never dropped or rewritten, apart from voiding a charge, a payment or a
-  refund. Nothing but money and the handover changes on a closed repair.
+  refund. Only the owner's latest consent for a part is kept.
+- Nothing but money and the handover changes on a closed repair.
 
 Of each change to a repair:
 
@@ -161,10 +167,10 @@ Of each change to a repair:
   sent. So what's been paid never holds up an estimate, an answer, closing, or voiding a charge or a
   refund.
 
-These three are about the repair's own methods, and the values that each route passes to them. That a
-request gets that far, on the repair that it names, and that the result is then saved, is only tested.
-So is the limit on a flood of consents (NOTES.md), and that it never holds up a withdrawal. So are a
-refusal's code, and that the handover's route tells the method when it's a manager who asks.
+Those three are proved from the point where a signed-in request reaches its repair. The steps around that
+are only tested: finding the repair that was named, saving the result, choosing a refusal's code, and not
+mistaking a manager for a plain watchmaker at a handover. So is the limit on a flood of consents
+(NOTES.md), which can hold up a consent but never a withdrawal.
 
 Of moving a credit:
 
@@ -174,22 +180,23 @@ Of moving a credit:
   to what they did before.
 - Given two repairs, the move is refused exactly when one of the five reasons for a 409 applies.
 
-The first is about the stored repairs, and the other two about the repair's own method. That the route
-calls it on the repairs that were named, the 404 and the 400, which code is given, the notes' words and
-the reply are only tested. So is that a crash or a retry leaves both entries or neither, once.
+Those hold at the moment of the move. Voiding just one of its two entries later does make or lose credit.
+It's only tested that a request moves the credit between the repairs that it names, and that a crash or a
+retry leaves both entries or neither, once. So are the notes' words, the reply and each refusal's code.
 
 Of what people read:
 
 - Only its owner or a watchmaker can read a stored repair. When any other customer reads or changes a
-  repair by its id, the reply or the refusal is the same as if that one didn't exist. This covers
-  `record_for` and `changes.apply`, which those routes call. It says nothing of lists or of timing.
+  repair by its id, the reply or the refusal is the same as if that one didn't exist.
 - The view of a repair has every entry as it's stored, with its note, name and time: the true bill
   and totals, each answer, charge and voiding, each part's status, consent and explanation, each
   payment and refund, what's been paid, the balance, and the handover.
 - `agreed_estimate` is the latest accepted estimate. One is `awaiting_answer` exactly when the owner
   could accept it, and `outdated` exactly when they could only decline it.
 
-The last two stop at the views. Which view a route sends, and its JSON, are only tested.
+Those are proved of the code that prepares a reply. That each route sends what it prepared, as the right
+JSON, is only tested. So is that lists and retried requests give nothing away. Nothing checks what a
+customer could learn from how long a reply takes.
 
 Of staff:
 
@@ -197,25 +204,26 @@ Of staff:
 - `GET /watchmakers` only answers a manager. Who is on its list is only tested.
 
 All of these trust the server library's sign-in, roles and storage, and the machine's clock. A valid
-request can still fail if it panics, or runs out of time, memory or disk.
+request can still fail if it panics, or runs out of time, memory or disk. **On a server that's nearly out
+of memory, an owner may be unable to log in and withdraw consent while the shop can still keep the part**
+(REVIEWS.md).
 
-**Checked by the compiler:** only the routes for an answer or a consent call the two methods that
-record one. That no other method does so too takes a claim on each, which today's all have. No code
-skips the store's proofs or acts for another account. The only calls that change an account are those
-for signing up, in and out, changing one's own password, setting a role and adding a manager, which
-only src/main.stet may do. So none lets staff open, rename, shut, delete or sign in to someone's
-account (package.stet).
+**Checked by the compiler:** an owner's answer or consent is only recorded by the route for it, and never
+as a side effect of another request. A new kind of change to a repair needs its own claim to keep that
+true. No code skips the store's proofs or acts for another account. An account only changes by signing
+up, in or out, changing one's own password, being given a role, or being added as a manager at a start.
+So staff can't rename, shut or delete someone's account, or reset its password (package.stet).
 
 **Checked on every call:** an explanation has at least one letter or digit, and each text, price,
 amount and estimate is within its limits. A request that changes someone's role changes no repair.
 
 **Only tested:** what's named as such above; that a repair is opened for the customer named; lists
-and their filters, and that they give nothing away; accounts, tokens and appointing watchmakers; that
-data from before payments still opens; and that races, crashes, a full disk and retries neither lose
-an acknowledged change nor repeat one. Generated runs compare every repair and list, as each person
-reads it, with a plain model of a shop that has several customers and watchmakers. In those, a
-watchmaker may own a repair or be dismissed. A script fills the server's memory, and checks that
-consent can be withdrawn for as long as the shop could keep the part.
+and their filters; accounts, tokens and appointing watchmakers; that data from before payments still
+opens; and that races, crashes, a full disk and retries neither lose an acknowledged change nor repeat
+one. Generated runs compare every repair and list, as each person reads it, with a plain model of a shop
+that has several customers and watchmakers. In those, a watchmaker may own a repair or be dismissed. A
+script fills the server's memory, and checks that an owner who's already signed in can withdraw consent
+for as long as the shop could keep the part.
 
 The order of managers is only tested too: who may dismiss whom, that the newest always remains, and
 that a dismissed one can do no more than a customer. Generated runs of starts, appointments, dismissals
