@@ -57,3 +57,71 @@ All of it was on the built server, and behaved as it should.
 - **Storage:** a second server on the same data, a linked or missing folder, data from before payments, and
   each file cut short, emptied, removed or altered. No loss went unreported. On a full server, a move is
   refused whole, and a dismissal still works.
+
+## 2027-01-06, at d3a121a
+A second look at the same code, where the review above didn't go. One more bug, which also takes a server
+that's nearly out of memory. None was found on a server with room.
+
+### Bug: on a nearly full server, a signed-in owner's withdrawal is refused, and the shop then keeps the part
+The review above found that an owner with a token can still withdraw. On a large repair, she may not.
+
+**Input.** Start the built server with `STET_MEMORY=128M`. Send one request at a time, with no keys.
+1. On Ann's repair, Walt writes 4 estimates, each of 100 items of 200 bytes, and records 300 removed parts,
+   each "dial". Ann consents to the shop keeping each one, and stays signed in.
+2. Walt opens repairs for Bo, each with a watch's name of 200 bytes and one such estimate, until a request
+   is refused. That takes about 3,000.
+3. For each part in turn, Walt tries to open 50 more repairs, with no estimate. Ann then sends
+   `shop_may_keep: false` for that part, and Walt sends its `keep`.
+
+**Right.** No `keep` succeeds: either her withdrawal is recorded, or there's no room for his request either.
+Rule 7 in NOTES.md says that she never has to wait to withdraw. README.md allows that a request may fail for
+lack of memory, but says that "an owner who's already signed in can withdraw consent for as long as the shop
+could keep the part".
+
+**What it did.** After 200 to 250 parts, some withdrawals get 507 `memory` and the `keep` that follows gets 200.
+Those parts are `kept` after a restart, which is final. It happened in each of 6 runs, to 3 to 12 parts.
+In two of those runs Ann tried up to five times running, and still lost 3 parts in each.
+
+It only happens while memory is at the edge for a repair of that size. Past that, both requests are refused.
+It was also seen at `STET_MEMORY=256M` with 20 estimates, but not at 128M with 3 or fewer.
+
+### For the owner to decide
+Each of these was seen. None is counted as a bug.
+- **Should an acceptance that comes with a condition be refused?** Ann accepts Service and Polish with the
+  body `{"note":"Service only. Do not polish."}`. It gets 200, her words are dropped, and Polish can be
+  charged. Even `{"accept":false}` accepts. `/decline`, `/return` and `/keep` drop a note too. README.md
+  gives those routes no body, but a consent, an estimate or a payment with an unknown field gets 400.
+- **How should a wrong charge be put right after closing?** Ann pays 40000 for work that turns out not to have
+  been done. Even a manager's void gets 409 `closed`. Refunding her leaves her shown as owing 40000, in
+  `waiting=payment` for good, and it then takes a manager to hand her watch over.
+- **Should the shop be able to keep an owner from logging in?** While wrong passwords for "ann" were sent at
+  about 10 a second, 17 of her 18 right ones from the same address got 429, and Walt's `keep` got 200. From
+  another address she got in. That's the server library's way of holding off guessers. But its manual says
+  that everyone behind a proxy counts as one address until `STET_BEHIND_PROXY` is set. This service needs a
+  proxy for HTTPS, and README.md doesn't name that setting.
+- **Should work go on at the old price while a lower one waits?** Ann accepted Service at 40000, and is
+  offered 30000. Walt charges 40000 before she answers, and her acceptance gets 409 `bill_not_covered`.
+- **Should a write-off get round an owner's "no"?** After she refuses consent, `keep` gets 409. A write-off
+  with "Kept for our stock" gets 200, with no manager, and the repair closes.
+- **Should a repair close with a new part billed, and no original on the record?** It does, with no warning.
+  The forgotten original then can't be recorded, since that gets 409 `closed`.
+- **Should `/healthz` say when nothing can be saved?** On a full disk it gives 200 while changes get 507.
+  Also, on a server that's nearly out of memory, reading a repair with 50 long estimates gets 503.
+
+### What else was tried
+All of it behaved as it should. The clock and the full disk were simulated, and the rest was on built servers.
+- **Releases:** data from d151a5d with two managers, a key, and an item that's no longer allowed; going back
+  to 826326c, closing a repair there, and coming forward again. Both refuse to start once there's a payment.
+- **Access that ends during a request:** a dismissal, a demotion, a logout and a new password, each while
+  the request's body was half sent. Each request was refused.
+- **Keys:** one key on two repairs and from two callers; a repeat after a new token, a new password, a
+  dismissal and a reappointment; keys on sign-up and login. An old "yes" repeated after a "no" gets its first
+  reply again, but the "no" stands.
+- **Input and secrets:** form bodies, unknown fields, wrong methods, control characters, and passwords that
+  differ only late or after a NUL. No password or token that was looked for is in the log or the data.
+- **Load:** 2,100 consents by 100 callers on a repair of over 1 MB, of which 2,000 were taken. Others'
+  requests took under 0.1 s meanwhile.
+- **A full server:** killed and restarted, it still listed all 6,803 repairs, and took a new manager. With half
+  the memory it refused to start, and said why.
+- **Clock and disk:** a withdrawal after the clock went back, and a repair left for 4,000 days. A full disk
+  refuses both a withdrawal and a `keep`, and takes the withdrawal once there's room.
