@@ -32,6 +32,7 @@
 15. Moving my credit never makes or loses money: both entries are recorded, for the same amount, or
     neither is.
 16. My credit is never moved to someone else's repair.
+17. I'm never held to a decision that I didn't give: my words aren't dropped from an answer.
 
 ## Other rules
 - A manager may dismiss any manager who was added before them, or make them a plain watchmaker.

@@ -107,12 +107,12 @@ Managers from releases that kept no order can't dismiss each other, so add a new
 | `GET /repairs` | signed in | `?status=open` or `closed`, `waiting=collection`, `payment` or `refund`, `customer` (a name), `limit`, `from` (the last page's `next`) |
 | `GET /repairs/:id` | owner, watchmaker | |
 | `POST /repairs/:id/estimates` | watchmaker | `lines` of `item`, `kind` (`task` or `part`) and `price_cents`; `note`? |
-| `POST /repairs/:id/estimates/:number/accept`, `/decline` | owner | |
+| `POST /repairs/:id/estimates/:number/accept`, `/decline` | owner | nothing, or `{}` |
 | `POST /repairs/:id/work` | watchmaker | `item`, `charge_cents`, `note`? |
 | `POST /repairs/:id/work/:number/void` | watchmaker | `explanation` |
 | `POST /repairs/:id/parts` | watchmaker | `description` |
 | `PUT /repairs/:id/parts/:number/consent` | owner | `shop_may_keep` (true or false) |
-| `POST /repairs/:id/parts/:number/return`, `/keep` | watchmaker | |
+| `POST /repairs/:id/parts/:number/return`, `/keep` | watchmaker | nothing, or `{}` |
 | `POST /repairs/:id/parts/:number/write-off` | watchmaker | `explanation` |
 | `POST /repairs/:id/close` | watchmaker | `outcome` (`completed`, `canceled` or `abandoned`), `note`? |
 | `POST /repairs/:id/payments` | watchmaker | `kind` (`payment` or `refund`), `amount_cents`, `method` (`cash`, `card`, `transfer` or `other`), `note`? |
@@ -121,7 +121,10 @@ Managers from releases that kept no order can't dismiss each other, so add a new
 | `POST /repairs/:id/handover` | watchmaker, or manager if money is owed | `collected_by`, `explanation`? (needed if money is owed) |
 | `GET /healthz` | anyone | |
 
-A `?` marks an optional field. A refusal looks like `{"error":"over_estimate","message":"…"}`, and
+A `?` marks an optional field. A change to a repair that has anything else in its body gets 400, and
+records nothing. So an estimate can't be accepted in part or on a condition: ask for a revision.
+
+A refusal looks like `{"error":"over_estimate","message":"…"}`, and
 src/record/refusal.stet lists a repair's codes. Send an `idempotency-key` header with a change to a
 repair, and retrying it within a day won't record it twice. The exception is `shop_may_keep: false`,
 which takes effect each time that it's sent.
@@ -217,7 +220,8 @@ So staff can't rename, shut or delete someone's account, or reset its password (
 **Checked on every call:** an explanation has at least one letter or digit, and each text, price,
 amount and estimate is within its limits. A request that changes someone's role changes no repair.
 
-**Only tested:** what's named as such above; that a repair is opened for the customer named; lists
+**Only tested:** what's named as such above; that a body with words that would be dropped is refused;
+that a repair is opened for the customer named; lists
 and their filters; accounts, tokens and appointing watchmakers; that data from before payments still
 opens; and that races, crashes, a full disk and retries neither lose an acknowledged change nor repeat
 one. Generated runs compare every repair and list, as each person reads it, with a plain model of a shop

@@ -18,6 +18,16 @@ pub type Number = Int where it >= 1
 // The body of a change that has to be explained to the owner.
 pub data Reason is Json { explanation: NewExplanation }
 
+// The body of a change that has nothing more to say.
+pub data NoFields is Json {}
+
+// Fails with 400 unless the body is empty or `{}`. A route that ignored its body would drop any
+// condition that was written there. This goes by the bytes, since `Request.has_body` counts an
+// empty one that's sent in chunks.
+pub fn check_no_fields(body: http.Body, fields: http.Later<NoFields>) {
+  if not body.bytes.is_empty() { _ = fields.read() }
+}
+
 // Finds the repair, runs `change` on it with the caller's stamp, and saves it. That's one
 // transaction, so whatever `change` checks is still true when it's saved.
 pub inline fn change_repair(

@@ -58,7 +58,10 @@ test "an answer, a return and a keep take an empty body or object, and nothing e
       expect walt.post(path, body).status() == 400
     }
 
-    expect outcome(walt.post(path, `{"note":null}`)) == "400 unknown_name"
+    refused = walt.post(path, `{"note":null}`)
+    expect outcome(refused) == "400 unknown_name"
+    expect refused.body
+      == walt.put("{repair}/parts/1/consent", `{"shop_may_keep":true,"note":null}`).body
     expect walt.get(repair).body == earlier
     expect walt.post(path, each("", `{}`, "\{ }\n")).status() == 200
   })

@@ -5,7 +5,7 @@ import server/verbs { Verbs }
 import ../record/estimate { Decision, Lines }
 import ../record/repair { Repair }
 import ../record/words { Note, shows_words }
-import ./changes { Number, change_repair }
+import ./changes { NoFields, Number, change_repair, check_no_fields }
 import ./views
 
 pub fn add_routes(edit router: http.Router<Text>) {
@@ -32,15 +32,31 @@ fn write(caller: Staff<Text>, request: Request, id: Str, new: NewEstimate) -> Re
   })
 }
 
-fn accept_estimate(caller: SignedIn<Text>, request: Request, id: Str, number: Number) -> Response {
+fn accept_estimate(
+  caller: SignedIn<Text>,
+  request: Request,
+  id: Str,
+  number: Number,
+  body: http.Body,
+  fields: http.Later<NoFields>,
+) -> Response {
   claim before Repair.answer(_, at, decision, _) { at == number - 1 and decision is :accepted }
 
+  check_no_fields(body, fields)
   answer(caller, request, id, number - 1, :accepted)
 }
 
-fn decline_estimate(caller: SignedIn<Text>, request: Request, id: Str, number: Number) -> Response {
+fn decline_estimate(
+  caller: SignedIn<Text>,
+  request: Request,
+  id: Str,
+  number: Number,
+  body: http.Body,
+  fields: http.Later<NoFields>,
+) -> Response {
   claim before Repair.answer(_, at, decision, _) { at == number - 1 and decision is :declined }
 
+  check_no_fields(body, fields)
   answer(caller, request, id, number - 1, :declined)
 }
 

@@ -8,7 +8,7 @@ import ../record/part { Fate }
 import ../record/refusal { Refusal }
 import ../record/repair { Repair }
 import ../record/words { NewLabel }
-import ./changes { Number, Reason, change_repair }
+import ./changes { NoFields, Number, Reason, change_repair, check_no_fields }
 import ./views
 
 pub fn add_routes(edit router: http.Router<Text>) {
@@ -30,9 +30,17 @@ fn record_removal(caller: Staff<Text>, request: Request, id: Str, new: NewPart) 
   })
 }
 
-fn return_part(caller: Staff<Text>, request: Request, id: Str, number: Number) -> Response {
+fn return_part(
+  caller: Staff<Text>,
+  request: Request,
+  id: Str,
+  number: Number,
+  body: http.Body,
+  fields: http.Later<NoFields>,
+) -> Response {
   claim before Repair.settle_part(_, at, fate, _) { at == number - 1 and fate is :returned }
 
+  check_no_fields(body, fields)
   settle(caller, request, id, number - 1, :returned)
 }
 
@@ -50,9 +58,17 @@ fn write_off_part(
   settle(caller, request, id, number - 1, :written_off(reason.explanation))
 }
 
-fn keep_part(caller: Staff<Text>, request: Request, id: Str, number: Number) -> Response {
+fn keep_part(
+  caller: Staff<Text>,
+  request: Request,
+  id: Str,
+  number: Number,
+  body: http.Body,
+  fields: http.Later<NoFields>,
+) -> Response {
   claim before Repair.settle_part(_, at, fate, _) { at == number - 1 and fate is :kept }
 
+  check_no_fields(body, fields)
   settle(caller, request, id, number - 1, :kept)
 }
 
