@@ -75,8 +75,8 @@ fn People.race_and_then_undo_it(self, e: Str, b: Str) {
   expect money(@ann, b).0 == 48_000
 
   expect shop.void_payment(@walt, b, 3, "Wrong watch").status() == 200
-  expect money(@ann, b).0 == 45_000 and money(@ann, e).1 == 0
-  expect shop.void_payment(@walt, e, 2, "Wrong watch").status() == 200
+  expect money(@ann, b).0 == 45_000
+  expect outcome(shop.void_payment(@walt, e, 2, "Wrong watch")) == "409 already_voided"
   expect listed(@walt, "waiting=refund") == [e] and money(@ann, e).1 == -3_000
 }
 

@@ -1,7 +1,8 @@
 // One story of slips at the counter, and how each is refused or put right. Each part goes on from
 // the one before.
-import server/scenarios { TestClient }
-import ./shop { charge, outcome }
+import json
+import server/scenarios { TestClient, kill, start }
+import ./shop { charge, listed, money, move_credit, outcome, void_payment }
 
 type People { walt: TestClient, ann: TestClient }
 
@@ -28,6 +29,49 @@ fn People.settle_parts_with_a_note(self, a: Str) {
   for path in paths { expect @walt.post(path, "").status() == 200 }
 }
 
+fn People.paid(self, repairs: [Text]) -> List<Int> { repairs.map(repair => money(@ann, repair).0) }
+
+fn People.undo_a_move(self, b: Text, c: Text) {
+  expect move_credit(@walt, b, c).status() == 201
+  kill()
+  start([])
+  voided = void_payment(@walt, b, 2, "Wrong watch")
+  expect voided.status() == 200 and voided.body == @ann.get(b).json_at("payments.1")
+  expect @paid([b, c]) == [40_000, 0]
+  expect @ann.get(c).json_at("payments.0.voided") == voided.json_at("voided")
+  expect outcome(void_payment(@walt, c, 1)) == "409 already_voided"
+
+  expect move_credit(@walt, b, c).status() == 201
+  from_the_other_end = void_payment(@walt, c, 2)
+  expect from_the_other_end.body == @ann.get(c).json_at("payments.1")
+  expect @ann.get(b).json_at("payments.2.voided") == from_the_other_end.json_at("voided")
+  expect listed(@walt, "waiting=refund") == [b] and money(@ann, b).1 == -35_000
+}
+
+fn People.undo_a_credit_that_moved_on(self, b: Text, c: Text, d: Text) {
+  expect move_credit(@walt, b, c).status() == 201
+  expect shop.close(@walt, c, "canceled").status() == 200
+  expect move_credit(@walt, c, d).status() == 201
+  earlier = (@ann.get(b).body, @ann.get(c).body)
+  expect outcome(void_payment(@walt, b, 4)) == "409 over_refund"
+  expect outcome(void_payment(@walt, c, 3)) == "409 over_refund"
+  expect (@ann.get(b).body, @ann.get(c).body) == earlier and @paid([b, c, d]) == [5_000, 0, 35_000]
+
+  expect void_payment(@walt, d, 1).status() == 200 and void_payment(@walt, b, 4).status() == 200
+  expect @paid([b, c, d]) == [40_000, 0, 0]
+}
+
+fn People.type_in(self, repair: Str, kind: Str, note: Str) -> Int {
+  body = json.object().put("kind", kind).put("amount_cents", 1_000).put("method", "other")
+  @walt.post("{repair}/payments", body.put("note", note).finish()).int_at("number")
+}
+
+fn People.void_what_only_looks_like_a_move(self, b: Text, d: Text) {
+  _ = @type_in(b, "refund", "Moved to repair {shop.id_of(d)}")
+  number = @type_in(d, "payment", "Moved from repair {shop.id_of(b)}")
+  expect void_payment(@walt, d, number).status() == 200 and @paid([b, d]) == [39_000, 0]
+}
+
 test "slips in answers, parts and money are refused or put right" with scenarios {
   shop.with_server(() => {
     (walt, ann) = (shop.hire("walt"), shop.sign_up("ann"))
@@ -36,5 +80,12 @@ test "slips in answers, parts and money are refused or put right" with scenarios
     a = shop.open_repair(walt, "ann")
     people.answer_with_a_condition(a)
     people.settle_parts_with_a_note(a)
+
+    b = shop.closed_repair(walt, ann, bill: 5_000, paid: 40_000)
+    c = shop.agreed_repair(walt, ann, "Overhaul", 90_000)
+    d = shop.agreed_repair(walt, ann, "Overhaul", 90_000)
+    people.undo_a_move(b, c)
+    people.undo_a_credit_that_moved_on(b, c, d)
+    people.void_what_only_looks_like_a_move(b, d)
   })
 }
