@@ -195,13 +195,7 @@ fn Record.apply(edit self, step: Step, words: Str, signed: Signed, is_manager: B
       if disposal is :written_off { @parts[at].explanation = words }
     }
     :pay(is_refund, cents, way) => return @pay(is_refund, cents, way, words, signed)
-    :void_payment(at) => {
-      edit entry = @payments.get(at) else return false
-      change = if entry.kind == "refund" { entry.amount_cents } else { -entry.amount_cents }
-      if entry.voided is not none or @paid_cents + change < 0 { return false }
-      entry.voided = Voided { explanation: words, recorded: signed }
-      @paid_cents += change
-    }
+    :void_payment(at) => return @void_payment(at, words, signed)
     :hand_over(is_explained) => {
       if @status == "open" or @handover is not none { return false }
       if @balance_cents > 0 and not (is_manager and is_explained) { return false }
@@ -252,6 +246,16 @@ fn Record.pay(
   })
 
   @paid_cents += if is_refund { -amount_cents } else { amount_cents }
+  @balance_cents = @bill_cents - @paid_cents
+  true
+}
+
+fn Record.void_payment(edit self, at: Int, words: Str, signed: Signed) -> Bool {
+  edit entry = @payments.get(at) else return false
+  change = if entry.kind == "refund" { entry.amount_cents } else { -entry.amount_cents }
+  if entry.voided is not none or @paid_cents + change < 0 { return false }
+  entry.voided = Voided { explanation: words, recorded: signed }
+  @paid_cents += change
   @balance_cents = @bill_cents - @paid_cents
   true
 }
@@ -386,11 +390,15 @@ fn take_step(client: TestClient, edit record: Record, step: Step, words: Str, is
   }
 }
 
+// One entry of a move, by the positions of its repair and of its payment or refund.
+type Half { record: Int, at: Int }
+
 type Shop {
   clients: List<TestClient>,  // each Member's, and then each manager's, in order
   records: List<Record>,      // each Member's, and then the second one
   watchmakers: Set<Text>,
-  bench: Int,              // the position of the repair that's on the bench
+  bench: Int,  // the position of the repair that's on the bench
+  moves: List<List<Half>> = [],
   worker: Member = :walt,  // who takes the shop's steps, unless the manager has to
 }
 
@@ -420,8 +428,33 @@ fn Shop.work_on_repair(edit self, step: Step, words: Str) {
   }
 
   client = if is_owners { @owner() } else { @watchmaker() }
+  if step is :void_payment(at) {
+    named = Half { record: @bench, at }
+    if @moves.first_where(halves => halves.has(named)) is some(halves) {
+      return @undo_move(client, halves, at, words)
+    }
+  }
+
   is_manager = client.name == @manager().name
   take_step(client, edit @records[@bench], step, words, is_manager)
+}
+
+// Voids the entry at `at` on the bench, which is one of these two.
+fn Shop.undo_move(edit self, client: TestClient, halves: [Half], at: Int, words: Str) {
+  path = @records[@bench].path()
+  (signed, reply) =
+    timed(client, "voided.recorded", () => shop.void_payment(client, path, at + 1, words))
+  var records = copy @records
+  for half in halves {
+    if not records[half.record].void_payment(half.at, words, signed) {
+      is_voided = @records[@bench].payments[at].voided is not none
+      expect shop.outcome(reply) == if is_voided { "409 already_voided" } else { "409 over_refund" }
+      return
+    }
+  }
+
+  expect reply.status() == 200 and reply.body == client.get(path).json_at("payments.{at}")
+  @records = records
 }
 
 fn Shop.move_credit(edit self, to_at: Int) {
@@ -451,7 +484,13 @@ fn Shop.move_credit(edit self, to_at: Int) {
   credit = -from.balance_cents
   match from.move_credit(edit to, Signed { by: client.name, at }) {
     some(code) => expect shop.outcome(reply) == "409 {code}"
-    none => expect reply.status() == 201 and reply.int_at("amount_cents") == credit
+    none => {
+      expect reply.status() == 201 and reply.int_at("amount_cents") == credit
+      @moves.push([
+        Half { record: @bench, at: from.payments.size - 1 },
+        Half { record: to_at, at: to.payments.size - 1 },
+      ])
+    }
   }
 
   @records[@bench] = from
@@ -688,6 +727,10 @@ test "it agrees as a credit goes to a second repair and comes back, even a watch
     :crash,
     :move_credit(:second),
     :void_payment(1),
+    :turn_to_second,
+    :void_payment(0),
+    :pay(false, 2, :cash),
+    :turn_to(owner),
     :move_credit(:second),
     :pay(true, 3, :cash),
     :turn_to_second,

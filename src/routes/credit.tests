@@ -87,3 +87,37 @@ test "of two credits and a payment that race for the same room, only one is take
     expect money(ann, second).0 == if second_move == "201" { 10 } else { 40 }
   })
 }
+
+type Which = Int where 0 <= it <= 2
+type FromNewest = Int where 0 <= it <= 1
+type Shuffle = move(from: Which, to: Which) | void(Which, FromNewest) | close(Which)
+type Shuffles = List<Shuffle> where 20 <= it.size <= 40
+
+// Only cash has really changed hands, so that's all that Ann's repairs may show as paid.
+test "however credits are moved and entries voided, no money is made or lost" (steps: Shuffles)
+    with scenarios {
+  set_time_limit(120s)
+  with_credit((ann, walt, first) => {
+    repairs = [copy first] + List.filled_by(2, _ => agreed_repair(walt, ann, "clean", 90))
+    expect shop.pay(walt, repairs[1], 7).status() == 201
+    expect shop.move_credit(walt, first, repairs[1]).status() == 201
+    var cash = 47
+    for step in steps {
+      reply = match step {
+        :move(from, to) => shop.move_credit(walt, repairs[from], repairs[to])
+        :void(which, from_newest) => {
+          newest = ann.get(repairs[which]).int_at("payments.size")
+          shop.void_payment(walt, repairs[which], newest - from_newest)
+        }
+        :close(which) => shop.close(walt, repairs[which])
+      }
+
+      expect reply.status() < 500
+      if step is :void(_, _) and reply.status() == 200 and reply.text_at("method") == "cash" {
+        cash -= reply.int_at("amount_cents")
+      }
+
+      expect repairs.map(repair => money(ann, repair).0).sum() == cash
+    }
+  })
+}
