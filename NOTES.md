@@ -1,10 +1,7 @@
 # Notes
 
 ## Open questions
-- **Should part of a credit move, when the other repair can't take it all?** The ticket moves the whole
-  credit and lists no refusal for this, but that payment would break rule 13. So today the move gets 409
-  `overpayment`, and neither repair changes. That includes any move to an open repair with no accepted
-  estimate. The watchmaker can still type a refund and a payment for the part that fits.
+None.
 
 ## Rules that must always hold
 1. I'm never billed for work that's missing from the latest estimate that I accepted, and an
@@ -33,6 +30,7 @@
     neither is.
 16. My credit is never moved to someone else's repair.
 17. I'm never held to a decision that I didn't give: my words aren't dropped from an answer.
+18. Undoing a move never makes or loses money: both entries are voided, or neither is.
 
 ## Other rules
 - A manager may dismiss any manager who was added before them, or make them a plain watchmaker.
@@ -73,11 +71,13 @@
 - Nothing happens by the passing of time, and silence is never consent. A watchmaker may close a
   repair as `abandoned`, under the same rule for parts, so it stays open while the shop holds any.
 - What's been paid never holds up an estimate, an answer, closing, voiding a charge or voiding a refund,
-  even if that leaves the owner overpaid.
+  even if that leaves the owner overpaid. The exception is a move's refund, since its payment goes too.
 - A refund may be for anything up to what's been paid, even if that leaves money owing.
 - A payment or a refund is voided as a charge is: for good, with an explanation, and staying listed.
 - Any watchmaker may void or refund a payment after the handover, even if that leaves money owing,
   since whoever finds a bad payment has to be able to record it.
+- A credit moves whole or not at all, since moving a part unasked would leave a refund that the
+  watchmaker thinks is dealt with. So none goes to an open repair with no accepted estimate.
 - Moving a credit is refused with 404 if either repair doesn't exist, then 400 if they're the same one,
   and then `not_closed`, `no_credit`, `different_owner`, `record_full` or `overpayment`, in that order.
 - A handover is refused with `not_closed`, `already_handed_over` or `balance_due`, in that order. A

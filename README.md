@@ -70,11 +70,17 @@ to another of that owner's repairs, open or closed, whether or not either watch 
 is 201, as in `{"amount_cents":35000}`.
 
 - This repair gets a refund, noted `Moved to repair ID`, and the other a payment, noted `Moved from
-  repair ID`. Both have the method `other`. Each is voided on its own, so to undo a move, void both.
+  repair ID`. Both have the method `other`.
 - It gets 404 if either repair doesn't exist, and 400 if they're the same one. Otherwise it gets the first
   409 that applies: `not_closed`, `no_credit`, `different_owner`, `record_full` or `overpayment`.
 - **The other repair has to be able to take the whole credit,** under the limit on any payment (above).
   If it can't, the move gets `overpayment` and nothing moves. To move a part, type a refund and a payment.
+- **To undo a move, void either entry.** That voids both, with the same explanation, name and time, and the
+  reply is the one that was named. If that would take the receiving repair's `paid_cents` below 0, as when
+  the credit has moved on, it gets 409 `over_refund` and neither repair changes.
+- Typed entries are voided alone, whatever their notes say. **So are those of moves made before this
+  release,** so to undo one of those, void its payment and then its refund. Back up the data before the
+  upgrade, since an earlier release won't start on it once it has a new move.
 
 ## Replacing the manager
 
@@ -168,7 +174,7 @@ Of each change to a repair:
 - An estimate, a charge, a voiding, a removal, a part's fate, a closing, a payment, a refund or a
   handover is refused only for a reason in SPEC.md or NOTES.md, and is otherwise recorded as it was
   sent. So what's been paid never holds up an estimate, an answer, closing, or voiding a charge or a
-  refund.
+  typed refund.
 
 Those three are proved from the point where a signed-in request reaches its repair. The steps around that
 are only tested: finding the repair that was named, saving the result, choosing a refusal's code, and not
@@ -183,9 +189,15 @@ Of moving a credit:
   to what they did before.
 - Given two repairs, the move is refused exactly when one of the five reasons for a 409 applies.
 
-Those hold at the moment of the move. Voiding just one of its two entries later does make or lose credit.
+Those hold at the moment of the move. Of undoing one:
+
+- A move's two entries are stored naming each other, and no change voids one without giving the other the
+  same explanation, name and time. That doesn't cover typed entries, or moves from earlier releases.
+- Voiding a payment or a refund changes no other one, on any repair, except its other half.
+
 It's only tested that a request moves the credit between the repairs that it names, and that a crash or a
-retry leaves both entries or neither, once. So are the notes' words, the reply and each refusal's code.
+retry leaves both entries or neither, once, whether it's moving or undoing. So are the notes' words, the
+replies, each refusal's code, and that undoing a move is refused for no other reason than those above.
 
 Of what people read:
 

@@ -205,3 +205,23 @@ test "whatever fails, a credit is moved whole or not at all, and a retry doesn't
     expect ann.get(from).int_at("payments.size") == 2 and ann.get(to).int_at("payments.size") == 1
   })
 }
+
+test "whatever fails, a move is undone whole or not at all" with scenarios {
+  set_time_limit(120s)
+  with_server(() => {
+    (ann, meg) = (sign_up("ann"), manager())
+    from = shop.closed_repair(meg, ann, bill: 10, paid: 40)
+    to = shop.agreed_repair(meg, ann, "clean", 200)
+    expect shop.move_credit(meg, from, to).status() == 201
+    with_key = meg.with_header("idempotency-key", "undo")
+
+    undone = simulate(() => shop.void_payment(with_key, from, 2))
+    paid = (shop.money(ann, from).0, shop.money(ann, to).0)
+    expect paid == (40, 0) or (paid == (10, 30) and undone.end is not :status(200))
+    expect shop.void_payment(with_key, from, 2).status() == 200
+
+    power_loss()
+    start([])
+    expect (shop.money(ann, from).0, shop.money(ann, to).0) == (40, 0)
+  })
+}

@@ -3,6 +3,7 @@ import server/private_rows { Private }
 import server/saved_state { Tx }
 import server/store
 import ./record/history
+import ./record/payment { Payment }
 import ./record/repair { Repair, Waiting }
 import ./record/stamp { Person, Stamp }
 import ./roles
@@ -99,6 +100,15 @@ pub State is saved_state.Stored {
     kept_credit = tx.keeps_rule("no credit is moved to someone else's repair", credit_stays)
     proved require kept_credit
 
+    undoes_whole = all_edits(before, after, (was, now) => {
+      every at, entry in now.payments {
+        entry.voided == was.payments.get(at)?.voided or is_voided_like_other_half(after, entry)
+      }
+    })
+
+    kept_move = tx.keeps_rule("a move's two entries are voided together", undoes_whole)
+    proved require kept_move
+
     leaves_paid_for = all_edits(before, after, (was, now) => {
       history.hands_over_fairly(was, now, tx.role >= roles.manager)
     })
@@ -124,6 +134,14 @@ pub State is saved_state.Stored {
       tx.members.new_roles().is_empty() or repairs.all_changes(before.repairs, (_, _, _) => false)
     tx.guard_rule("a change of staff changes no repair", leaves_repairs)
   }
+}
+
+// This is true of any entry that isn't half of a move.
+inline fn is_voided_like_other_half(state: State, entry: Payment) -> Bool {
+  link = entry.other_half else return true
+  stored = state.repairs.get(link.repair_id) else return false
+  stored.read(private_rows.read_as(stored.owner)) is some(other)
+    and other.payments.get(link.at)?.voided == entry.voided
 }
 
 // Returns whether `rule` is true of each new repair, and the owner that it's stored under.

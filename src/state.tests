@@ -18,6 +18,7 @@ const owner_only = "nobody decides for the owner"
 const shop_only = "only a watchmaker records the shop's side"
 const no_overpayment = "no payment goes past the estimate or the final bill"
 const own_credit = "no credit is moved to someone else's repair"
+const voided_together = "a move's two entries are voided together"
 const manager_only = "only a manager lets a watch go with money owing"
 const true_stamps = "each entry says who made it, and when"
 const no_new_manager = "no request makes anyone a manager"
@@ -226,6 +227,27 @@ test "no change refunds one owner and pays for another" {
   saved_state.run_rules(before, after, edit tx)
   broken = if tx.broken_rule is some(rule) { "{rule.text()}" } else { allowed }
   expect broken == if owner == "bo" and kind is :refund { own_credit } else { allowed }
+}
+
+test "no change voids one entry of a move, unless it voids the other in the same words" {
+  var from = ended(paid(charged(5), 7)), to = answered(:accepted)
+  _ = from.move_credit(edit to, "1", "2", "", "", by("walt"))
+  var before = State {}
+  before.repairs.put("1", Private("ann", from))
+  before.repairs.put("2", Private("ann", to))
+
+  reasons: List<Text?> = [none, "A slip.", "Forged."]
+  (for_refund, for_payment) = (each(reasons), each(reasons))
+  if for_refund is some(why) { from.void_payment(1, why, by("walt")) }
+  if for_payment is some(why) { to.void_payment(0, why, by("walt")) }
+  var after = copy before
+  after.repairs.put("1", Private("ann", from))
+  after.repairs.put("2", Private("ann", to))
+
+  var tx = saved_state.fake_tx("walt", Moment.epoch(), roles.watchmaker)
+  saved_state.run_rules(before, after, edit tx)
+  broken = if tx.broken_rule is some(rule) { "{rule.text()}" } else { allowed }
+  expect broken == if for_refund == for_payment { allowed } else { voided_together }
 }
 
 test "only a watchmaker hands a watch over, and that's never rewritten" {

@@ -1,5 +1,5 @@
-// Tests on data that the last release without payments wrote. Its folder has that release's own
-// files, less the zeros at the journal's end, and the reply that it gave for its only repair.
+// Tests on data that earlier releases wrote. Each folder has a release's own files, less the zeros
+// at the journal's end. The first also has the reply that it gave for its only repair.
 import json
 import server/scenarios { kill, start }
 import ./main
@@ -38,5 +38,29 @@ test "a repair that was closed before there were payments starts unpaid, and can
     start([])
     for query in ["waiting=collection", "waiting=payment"] { expect listed(nora, query).is_empty() }
     expect nora.get(repair).int_at("handover.balance_cents") == 0
+  })
+}
+
+const old_move_0: [u8] = embed "../test/data_with_an_old_move/state.0"
+const old_move_1: [u8] = embed "../test/data_with_an_old_move/state.1"
+const old_move_end: [u8] = embed "../test/data_with_an_old_move/state.end"
+
+test "the entries of a move from before they were linked are still voided alone" with scenarios {
+  files: List<(Str, [u8])> = [
+    ("data/state.0", old_move_0),
+    ("data/state.1", old_move_1),
+    ("data/state.end", old_move_end),
+  ]
+  scenarios.run(main.main, settings: ["DATA_THERE=1"], files: files, () => {
+    nora = shop.start_as("nora")
+    (from, to) = (copy listed(nora, "status=closed")[0], copy listed(nora, "status=open")[0])
+    expect shop.void_payment(nora, to, 1).status() == 200
+    expect (shop.money(nora, from).0, shop.money(nora, to).0) == (5_000, 0)
+    expect shop.void_payment(nora, from, 2).status() == 200
+
+    // A new move of that credit is undone whole.
+    expect shop.move_credit(nora, from, to).int_at("amount_cents") == 35_000
+    expect shop.void_payment(nora, to, 2).status() == 200
+    expect (shop.money(nora, from).0, shop.money(nora, to).0) == (40_000, 0)
   })
 }

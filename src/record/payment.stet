@@ -15,7 +15,11 @@ pub data Payment {
   note: Note,
   recorded: Stamp,
   voided: Voiding? = none,
+  other_half: Link? = none,  // Only a move sets this, and those of earlier releases didn't.
 }
+
+// Where an entry is: its repair, and its position among that one's payments.
+pub data Link { repair_id: Text, at: Int }
 
 // What this entry adds to the amount that's been paid.
 pub fn Payment.paid(self) -> Int {

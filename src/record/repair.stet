@@ -2,7 +2,7 @@
 import server/store
 import ./estimate { Answer, Cents, Decision, Estimate, Line, Lines }
 import ./part { Consent, Fate, Part, Settlement }
-import ./payment { Amount, Method, Payment, PaymentLog }
+import ./payment { Amount, Link, Method, Payment, PaymentLog }
 import ./refusal { Refusal }
 import ./stamp { Person, Stamp }
 import ./words { Explanation, Label, Note }
@@ -411,6 +411,7 @@ pub fn Repair.record_payment(
           note: old note,
           recorded: old recorded,
           voided: none,
+          other_half: none,
         },
       ]
   }
@@ -473,6 +474,8 @@ pub fn Repair.void_payment(
 pub fn Repair.move_credit(
   edit self,
   edit other: Repair,
+  own_id: Str,
+  other_id: Str,
   refund_note: Note,
   payment_note: Note,
   recorded: Stamp,
@@ -499,6 +502,10 @@ pub fn Repair.move_credit(
       and entry.note == payment_note
   }
 
+  claim if succeeds {
+    ends_linked_to(self, other, other_id) and ends_linked_to(other, self, own_id)
+  }
+
   // All of it moves or none does, and the owner owes no more and no less in all.
   claim if succeeds { owed(self) == 0 } else { self == old self and other == old other }
   claim owed(self) + owed(other) == owed(old self) + owed(old other)
@@ -515,7 +522,17 @@ pub fn Repair.move_credit(
   // The payment goes first, since only it can still be refused.
   other.record_payment(:payment, amount_cents, :other, payment_note, recorded)
   @record_payment(:refund, amount_cents, :other, refund_note, recorded)
+  (refund_at, payment_at) = (@payments.size - 1, other.payments.size - 1)
+  @payments[refund_at].other_half = Link { repair_id: other_id, at: payment_at }
+  other.payments[payment_at].other_half = Link { repair_id: own_id, at: refund_at }
   amount_cents
+}
+
+// The other half of this repair's last payment or refund is the other repair's last.
+pub spec fn ends_linked_to(repair: Repair, other: Repair, other_id: Str) -> Bool {
+  repair.payments.last()?.other_half is some(link)
+    and link.repair_id == other_id
+    and link.at == other.payments.size - 1
 }
 
 // The only difference is one more payment or refund, which isn't voided.

@@ -1,4 +1,4 @@
-// The route that puts one repair's credit towards another. No other route changes two repairs.
+// The route that puts one repair's credit towards another.
 import error
 import json { Json }
 import server/http { Created, Reply, Request, Response, Staff }
@@ -40,6 +40,11 @@ fn move_between(edit state: State, tx: Tx, from_id: Str, to_id: Str) -> Amount {
       and state.repairs.row(from_id)?.owner == state.repairs.row(to_id)?.owner
   }
 
+  // Each names the other, so that they're voided together.
+  claim if succeeds {
+    is_linked(state, from_id, to_id) and is_linked(state, to_id, from_id)
+  }
+
   claim every id: Text {
     (succeeds and (id == from_id or id == to_id))
       or identical(state.repairs.row(id), (old state).repairs.row(id))
@@ -55,7 +60,14 @@ fn move_between(edit state: State, tx: Tx, from_id: Str, to_id: Str) -> Amount {
   refund_note: Note = "Moved to repair {to_id}"
   payment_note: Note = "Moved from repair {from_id}"
   stamp = access.stamp_of(tx)
-  amount_cents = from.move_credit(edit to, refund_note, payment_note, stamp) catch refusal {
+  amount_cents = from.move_credit(
+    edit to,
+    from_id,
+    to_id,
+    refund_note,
+    payment_note,
+    stamp,
+  ) catch refusal {
     fail changes.error_for(refusal)
   }
 
@@ -73,4 +85,12 @@ spec fn stores(before: State, after: State, id: Str, kind: Kind, cents: Int, sta
     and new_repair.owner.id == now.owner
     and repair.gains_entry(old_repair, new_repair, kind, cents, stamp)
     and history.takes_no_overpayment(old_repair, new_repair)
+}
+
+spec fn is_linked(state: State, id: Str, other_id: Str) -> Bool {
+  (some(row), some(other_row)) =
+    (state.repairs.row(id), state.repairs.row(other_id)) else return false
+  reader = private_rows.read_as(row.owner)
+  (some(one), some(other)) = (row.read(reader), other_row.read(reader)) else return false
+  repair.ends_linked_to(one, other, other_id)
 }

@@ -88,6 +88,29 @@ test "of two credits and a payment that race for the same room, only one is take
   })
 }
 
+test "of voids at both ends of a move and a refund of its payment, only one is taken"
+    with scenarios {
+  with_credit((ann, walt, from) => {
+    to = agreed_repair(walt, ann, "clean", 30)
+    expect shop.move_credit(walt, from, to).status() == 201
+    outcomes = simulate(only: [], () => {
+      tasks.all(
+        () => outcome(shop.void_payment(walt, from, 2)),
+        () => outcome(shop.void_payment(walt, to, 1)),
+        () => outcome(shop.refund(walt, to, 1)),
+      )
+    })
+
+    expect (outcomes, money(ann, from).0, money(ann, to).0) is (
+      ("200", "409 already_voided", "409 over_refund"),
+      40,
+      0,
+    )
+      | (("409 already_voided", "200", "409 over_refund"), 40, 0)
+      | (("409 over_refund", "409 over_refund", "201"), 10, 29)
+  })
+}
+
 type Which = Int where 0 <= it <= 2
 type FromNewest = Int where 0 <= it <= 1
 type Shuffle = move(from: Which, to: Which) | void(Which, FromNewest) | close(Which)

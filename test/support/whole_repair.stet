@@ -123,7 +123,7 @@ fn prepaid_repair(
   id
 }
 
-// Moves a credit between two such repairs.
+// Moves a credit between two such repairs, and undoes that.
 pub fn run_move(estimates: Int, entries: Int) {
   var server = start()
   (ann, meg) = (sign_in("/join", "ann"), sign_in("/login", "meg"))
@@ -143,6 +143,12 @@ pub fn run_move(estimates: Int, entries: Int) {
 
   if ann.get("/repairs/{to}").json().at("paid_cents").int() != 199 + credit {
     panic("the payment is lost")
+  }
+
+  reason = json.object().put("explanation", longest_note()).finish()
+  _ = meg.post("/repairs/{to}/payments/200/void", :json(reason))
+  if ann.get("/repairs/{from}").json().at("balance_cents").int() != -credit {
+    panic("the refund wasn't voided with its payment")
   }
 
   _ = exec.stop(server, :kill, 0s)
