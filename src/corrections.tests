@@ -4,7 +4,7 @@ import json
 import server/scenarios { TestClient, kill, start }
 import ./shop { charge, listed, money, move_credit, outcome, void_payment }
 
-type People { walt: TestClient, ann: TestClient }
+type People { meg: TestClient, walt: TestClient, ann: TestClient }
 
 fn People.answer_with_a_condition(self, a: Str) {
   _ = shop.quote(@walt, a, [("Service", 40_000), ("Polish", 8_000)])
@@ -72,10 +72,30 @@ fn People.void_what_only_looks_like_a_move(self, b: Text, d: Text) {
   expect void_payment(@walt, d, number).status() == 200 and @paid([b, d]) == [39_000, 0]
 }
 
+fn People.void_a_charge_after_the_handover(self, a: Text) {
+  _ = (charge(@walt, a, "Service", 40_000), charge(@walt, a, "Polish", 8_000))
+  _ = (shop.pay(@walt, a, 48_000), shop.close(@walt, a))
+  expect shop.hand_over(@walt, a).status() == 201
+  outcomes = [@walt, @ann, @meg, @meg].map(client => outcome(shop.void(client, a, 2, "Not done")))
+  expect outcomes == ["409 closed", "403 forbidden", "200", "409 already_voided"]
+
+  seen = @ann.get(a)
+  expect seen.text_at("work.1.voided.explanation") == "Not done"
+  expect seen.text_at("work.1.voided.recorded.by") == "meg"
+  expect seen.int_at("bill_cents") == 40_000 and seen.int_at("balance_cents") == -8_000
+  expect seen.int_at("handover.balance_cents") == 0 and listed(@walt, "waiting=refund").has(a)
+  expect outcome(charge(@meg, a, "Polish", 1)) == "409 closed"
+
+  expect shop.refund(@walt, a, 8_000).status() == 201 and money(@ann, a).1 == 0
+  for waiting in ["collection", "payment", "refund"] {
+    expect not listed(@walt, "waiting={waiting}").has(a)
+  }
+}
+
 test "slips in answers, parts and money are refused or put right" with scenarios {
   shop.with_server(() => {
     (walt, ann) = (shop.hire("walt"), shop.sign_up("ann"))
-    people = People { walt, ann }
+    people = People { meg: shop.manager(), walt, ann }
 
     a = shop.open_repair(walt, "ann")
     people.answer_with_a_condition(a)
@@ -87,5 +107,6 @@ test "slips in answers, parts and money are refused or put right" with scenarios
     people.undo_a_move(b, c)
     people.undo_a_credit_that_moved_on(b, c, d)
     people.void_what_only_looks_like_a_move(b, d)
+    people.void_a_charge_after_the_handover(a)
   })
 }

@@ -122,3 +122,18 @@ test "voided work comes off the bill, and stays on the record" with scenarios {
     expect charge(walt, repair, "clean", 200).status() == 201
   })
 }
+
+test "an owner who's refunded for work that wasn't done can take their watch home" with scenarios {
+  with_server(() => {
+    (ann, walt) = (sign_up("ann"), hire("walt"))
+    repair = shop.closed_repair(walt, ann, bill: 40_000, paid: 40_000)
+    expect shop.refund(walt, repair, 40_000).status() == 201
+    expect outcome(shop.hand_over(walt, repair)) == "409 balance_due"
+
+    expect outcome(void(shop.manager(), repair, 1, "Not done")) == "200"
+    expect void(shop.manager(), repair, 2).status() == 404
+    expect outcome(void(walt, repair, each(1, 2))) == "409 closed"
+    expect shop.listed(walt, "waiting=payment").is_empty()
+    expect shop.hand_over(walt, repair).int_at("balance_cents") == 0
+  })
+}
