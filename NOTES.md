@@ -13,7 +13,7 @@ None.
 5. No other customer can see my repairs.
 6. The record is never lost or rewritten: an estimate, my answer to it, a charge and a removed part
    all stay on it. So do a payment, a refund and a handover, though the first two can be voided.
-   Apart from those three, a closed repair doesn't change.
+   Apart from those three, and a manager's voiding a charge, a closed repair doesn't change.
 7. A valid answer or consent of mine is never refused, and is recorded and shown as I gave it. After a
    flood of consents I may have to wait (below), but never to withdraw one.
 8. Only a watchmaker opens a repair or records the shop's side of it, including money and the handover.
@@ -31,6 +31,7 @@ None.
 16. My credit is never moved to someone else's repair.
 17. I'm never held to a decision that I didn't give: my words aren't dropped from an answer.
 18. Undoing a move never makes or loses money: both entries are voided, or neither is.
+19. Once my repair is closed, its bill never rises, and only a manager can lower it.
 
 ## Other rules
 - A manager may dismiss any manager who was added before them, or make them a plain watchmaker.

@@ -139,9 +139,9 @@ fn lines_of(clean: Price?, spring: Price?) -> List<Priced> {
 
 // Returns whether the step is allowed. `words` is its note, explanation or description.
 fn Record.apply(edit self, step: Step, words: Str, signed: Signed, is_manager: Bool) -> Bool {
-  if @closed is not none and step is not :pay(_, _, _) | :void_payment(_) | :hand_over(_) {
-    return false
-  }
+  goes_on_after_closing =
+    step is :pay(_, _, _) | :void_payment(_) | :hand_over(_) or (is_manager and step is :void(_))
+  if @closed is not none and not goes_on_after_closing { return false }
 
   match step {
     :quote(clean, spring) => {
@@ -694,6 +694,22 @@ const to_the_counter: List<Step> = [
 test "it agrees when a watch leaves with money owing, which is paid later" with scenarios {
   tries: List<Step> = [:hand_over(true), :dismiss(:walt), :hand_over(false), :hand_over(true)]
   play(:ann, under_way + to_the_counter + tries + [:pay(false, 2, :transfer)])
+}
+
+test "it agrees as a closed bill is lowered, before and after the handover" with scenarios {
+  by_walt: List<Step> = [:void(1), :dismiss(:walt)]
+  by_meg: List<Step> = [
+    :void(1),
+    :void(1),
+    :charge(:spring, 1),
+    :hand_over(false),
+    :void(0),
+    :crash,
+  ]
+  play(
+    each(Member.ann, :walt),
+    under_way + to_the_counter + by_walt + by_meg + [:pay(true, 1, :cash)],
+  )
 }
 
 // Random steps seldom close a repair that has a bill, so these begin with one.
