@@ -54,6 +54,9 @@ that's due. The service only records money, and moves none.
   once the repair is closed. Nothing can take it below 0.
 - A watch is handed over once, after closing. If money is owed, that takes a manager and an explanation.
 - Payments, refunds and their voiding go on after closing, and after the handover.
+- A manager can void a charge on a closed repair, before or after the handover. The bill, the balance and
+  the lists follow, but a handover keeps the balance of its own moment. A plain watchmaker gets 409
+  `closed`, and nobody can add a charge.
 - `GET /repairs?waiting=collection` lists the closed repairs whose watches are still here. `payment`
   lists those with a balance above 0, and `refund` those below. The filters all combine.
 
@@ -115,7 +118,7 @@ Managers from releases that kept no order can't dismiss each other, so add a new
 | `POST /repairs/:id/estimates` | watchmaker | `lines` of `item`, `kind` (`task` or `part`) and `price_cents`; `note`? |
 | `POST /repairs/:id/estimates/:number/accept`, `/decline` | owner | nothing, or `{}` |
 | `POST /repairs/:id/work` | watchmaker | `item`, `charge_cents`, `note`? |
-| `POST /repairs/:id/work/:number/void` | watchmaker | `explanation` |
+| `POST /repairs/:id/work/:number/void` | watchmaker, or manager once it's closed | `explanation` |
 | `POST /repairs/:id/parts` | watchmaker | `description` |
 | `PUT /repairs/:id/parts/:number/consent` | owner | `shop_may_keep` (true or false) |
 | `POST /repairs/:id/parts/:number/return`, `/keep` | watchmaker | nothing, or `{}` |
@@ -162,7 +165,8 @@ Of every stored repair, whichever route changes it:
 - No repair is removed or given to another owner. Its estimates, answers, charges, parts, payments,
   refunds and handover are never dropped or rewritten, apart from voiding a charge, a payment or a
   refund. Only the owner's latest consent for a part is kept.
-- Nothing but money and the handover changes on a closed repair.
+- Nothing changes on a closed repair but money, the handover and a manager's voiding a charge. So its
+  bill never rises, and only a manager lowers it.
 
 Of each change to a repair:
 
@@ -178,8 +182,8 @@ Of each change to a repair:
 
 Those three are proved from the point where a signed-in request reaches its repair. The steps around that
 are only tested: finding the repair that was named, saving the result, choosing a refusal's code, and not
-mistaking a manager for a plain watchmaker at a handover. So is the limit on a flood of consents
-(NOTES.md), which can hold up a consent but never a withdrawal.
+mistaking a manager for a plain watchmaker at a handover or a voiding. So is the limit on a flood of
+consents (NOTES.md), which can hold up a consent but never a withdrawal.
 
 Of moving a credit:
 

@@ -85,6 +85,14 @@ pub State is saved_state.Stored {
     kept_shop_side = tx.keeps_rule("only a watchmaker records the shop's side", shop_records)
     proved require kept_shop_side
 
+    bill_stands = all_edits(before, after, (was, now) => {
+      history.respects_final_bill(was, now, tx.role >= roles.manager)
+    })
+
+    kept_bill =
+      tx.keeps_rule("a closed bill never rises, and only a manager lowers it", bill_stands)
+    proved require kept_bill
+
     within_limit = all_edits(before, after, (was, now) => history.takes_no_overpayment(was, now))
     kept_limit = tx.keeps_rule("no payment goes past the estimate or the final bill", within_limit)
     proved require kept_limit

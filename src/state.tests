@@ -16,6 +16,7 @@ const opens_blank = "a repair starts blank, under its owner's id"
 const never_rewritten = "the record is never rewritten"
 const owner_only = "nobody decides for the owner"
 const shop_only = "only a watchmaker records the shop's side"
+const final_bill = "a closed bill never rises, and only a manager lowers it"
 const no_overpayment = "no payment goes past the estimate or the final bill"
 const own_credit = "no credit is moved to someone else's repair"
 const voided_together = "a move's two entries are voided together"
@@ -106,8 +107,8 @@ test "only a watchmaker records work, and it's never rewritten" {
 
 test "only a watchmaker voids work, and for good" {
   var voided = charged(1), cheaper = charged(0)
-  voided.void_work(0, "A slip.", by("walt"))
-  cheaper.void_work(0, "A slip.", by("walt"))
+  voided.void_work(0, "A slip.", false, by("walt"))
+  cheaper.void_work(0, "A slip.", false, by("walt"))
   expect verdict("walt", charged(1), voided) == allowed
   expect verdict("ann", charged(1), voided) == shop_only
   expect verdict("walt", voided, charged(1)) == never_rewritten
@@ -175,9 +176,10 @@ test "only a watchmaker voids a payment, and for good" {
 
 test "a payment doesn't let anything else onto a closed repair" {
   var more = charged(5), ending = Closing { outcome: :completed, note: "", recorded: by("walt") }
-  match each("work", "voiding", "part", "ending") {
+  extra = each("work", "voiding", "part", "ending")
+  match extra {
     "work" => more.record_work("clean", 1, "", by("walt"))
-    "voiding" => more.void_work(0, "A slip.", by("walt"))
+    "voiding" => more.void_work(0, "A slip.", false, by("walt"))
     "part" => {
       more.record_removal("crown", by("walt"))
       more.settle_part(0, :returned, by("walt"))
@@ -187,7 +189,20 @@ test "a payment doesn't let anything else onto a closed repair" {
 
   more = paid(more, 1)
   more.close(ending)
-  expect verdict("walt", ended(charged(5)), more) == never_rewritten
+  expect verdict("walt", ended(charged(5)), more)
+    == if extra == "voiding" { final_bill } else { never_rewritten }
+}
+
+test "only a manager voids a charge on a closed repair, and not even they add or restore one" {
+  (user, closed) = (each("meg", "walt"), ended(charged(5)))
+  var voided = copy closed, recharged = charged(5)
+  voided.void_work(0, "Not done.", true, by(user))
+  expect verdict(user, closed, voided) == if user == "meg" { allowed } else { final_bill }
+  expect verdict(user, voided, closed) == never_rewritten
+
+  recharged.void_work(0, "Not done.", true, by(user))
+  recharged.record_work("clean", 1, "", by(user))
+  expect verdict(user, closed, ended(recharged)) == never_rewritten
 }
 
 test "no payment goes past the accepted estimate, or the bill once it's closed" {
@@ -299,7 +314,7 @@ fn with_entry(entry: Entry, stamp: Stamp) -> (Repair?, Repair) {
       now.write_estimate([Line { item: "clean", kind: :task, price_cents: 9 }], "", stamp)
     :answer => now.answer(0, :accepted, stamp)
     :work => now.record_work("clean", 1, "", stamp)
-    :voiding => now.void_work(0, "A slip.", stamp)
+    :voiding => now.void_work(0, "A slip.", false, stamp)
     :removal => now.record_removal("crown", stamp)
     :consent => now.set_consent(0, true, stamp)
     :settlement => now.settle_part(0, :returned, stamp)

@@ -18,7 +18,7 @@ pub fn is_kept(was: Repair, now: Repair) -> Bool {
     and (was.closed is none or stays_as_closed(was, now))
 }
 
-// Only money and the handover are recorded on a closed repair.
+// Only money, the handover and the voiding of a charge are recorded on a closed repair.
 fn stays_as_closed(was: Repair, now: Repair) -> Bool {
   // A new field won't compile until it's listed here.
   Repair {
@@ -36,7 +36,7 @@ fn stays_as_closed(was: Repair, now: Repair) -> Bool {
 
   estimates == was.estimates
     and agreed_at == was.agreed_at
-    and work == was.work
+    and work.size == was.work.size
     and parts == was.parts
     and closed == was.closed
 }
@@ -96,6 +96,11 @@ pub fn hands_over_fairly(was: Repair, now: Repair, is_by_manager: Bool) -> Bool 
   owed = bill_of(now) - paid_on(now)
   handover.balance_cents == owed
     and (owed <= 0 or (is_by_manager and handover.explanation is not none))
+}
+
+// Returns whether a closed repair's charges are as they were, or a manager left its bill no higher.
+pub fn respects_final_bill(was: Repair, now: Repair, is_by_manager: Bool) -> Bool {
+  was.closed is none or now.work == was.work or (is_by_manager and bill_of(now) <= bill_of(was))
 }
 
 fn bill_of(repair: Repair) -> Int {

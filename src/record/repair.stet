@@ -286,9 +286,20 @@ spec fn allows(repair: Repair, item: Str, cents: Int) -> Bool {
     and lines.all(line => line.item != item or for_item + cents <= line.price_cents)
 }
 
-pub fn Repair.void_work(edit self, at: Int, take explanation: Explanation, take recorded: Stamp) {
-  // Any charge on an open bill can be taken off it, and no other goes with it.
-  claim succeeds == (old @closed is none and old @work.get(at) is some(was) and was.voided is none)
+pub fn Repair.void_work(
+  edit self,
+  at: Int,
+  take explanation: Explanation,
+  is_by_manager: Bool,
+  take recorded: Stamp,
+) {
+  // Any charge can be taken off the bill, though it takes a manager once the repair is closed. No
+  // other goes with it.
+  claim succeeds
+    == ((old @closed is none or is_by_manager)
+      and old @work.get(at) is some(was)
+      and was.voided is none)
+  claim if succeeds { @bill() == (old self).bill() - (old @work)[at].charge_cents }
   claim if succeeds {
     @work[at].voided == Voiding { explanation: old explanation, recorded: old recorded }
   }
@@ -299,7 +310,7 @@ pub fn Repair.void_work(edit self, at: Int, take explanation: Explanation, take 
 
   claim self == Repair { ..old self, work: @work }
 
-  @check_open()
+  if not is_by_manager { @check_open() }
   entry = @work.get(at) else fail Refusal.not_found
   if entry.voided is not none { fail Refusal.already_voided }
   @work[at].voided = Voiding { explanation, recorded }

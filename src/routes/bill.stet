@@ -5,6 +5,8 @@ import server/verbs { Verbs }
 import ../record/estimate { Cents }
 import ../record/repair { Repair }
 import ../record/words { Label, Note }
+import ../roles
+import ../state { database }
 import ./changes { Number, Reason, change_repair }
 import ./views
 
@@ -33,12 +35,15 @@ fn void_work(
   number: Number,
   reason: Reason,
 ) -> Response {
-  claim before Repair.void_work(_, at, explanation, _) {
+  claim before Repair.void_work(_, at, explanation, _, _) {
     at == number - 1 and explanation == reason.explanation
   }
 
-  change_repair(caller, request, id, (repair, stamp) => {
-    repair.void_work(number - 1, reason.explanation, stamp)
-    http.json_of(200, views.of_work(repair, number - 1))
+  database.write(request, caller, (state, tx) => {
+    is_by_manager = tx.role >= roles.manager
+    changes.apply(edit state, tx, id, (repair, stamp) => {
+      repair.void_work(number - 1, reason.explanation, is_by_manager, stamp)
+      http.json_of(200, views.of_work(repair, number - 1))
+    })
   })
 }
