@@ -108,3 +108,25 @@ pub fn try_logging_in() -> Int {
   _ = ann.post("/logout", :empty)
   200
 }
+
+// Fills the server by `step` large repairs for each of the first `dials` dials. Each time, Ann
+// tries to log in and to withdraw her consent, which she then gives again, and the shop tries to
+// keep the dial. Returns how many it kept.
+pub fn Shop.keep_while_filling(self, id: Str, dials: Int, step: Int) -> Int {
+  var kept = 0
+  for number in 1..=dials {
+    (login, withdrawal) = (try_logging_in(), @consent(id, number, false))
+    _ = @consent(id, number, true)
+    if @keep(id, number) == 200 {
+      if login != 200 or withdrawal != 200 {
+        panic("a dial was kept, though a login got {login} and a withdrawal {withdrawal}")
+      }
+
+      kept += 1
+    }
+
+    if not @add_large_repairs(step) { return kept }
+  }
+
+  panic("the server never filled up")
+}

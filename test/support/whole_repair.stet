@@ -108,6 +108,29 @@ pub fn run(estimates: Int, entries: Int) {
   }
 }
 
+// Returns the id of an open repair that's at every limit, but whose first `held` parts the shop
+// still holds, and may keep.
+pub fn largest_open_repair(ann: web.Client, meg: web.Client, held: Int) -> Text {
+  id = meg.post_json<Opened>("/repairs", `{"customer":"ann","watch":"Grand complication"}`).id
+  fill(ann, meg, id, estimates: 50, entries: 500)
+  reason = json.object().put("explanation", longest_note()).finish()
+  consent = web.Request { method: "PUT", body: :json(`{"shop_may_keep":true}`) }
+  for number in 1..=500 {
+    _ = ann.request("/repairs/{id}/parts/{number}/consent", consent)
+    _ = meg.post("/repairs/{id}/work/{number}/void", :json(reason))
+    if number > held {
+      _ = meg.post("/repairs/{id}/parts/{number}/write-off", :json(reason))
+    }
+  }
+
+  for number in 1..=200 {
+    record_money(meg, id, "payment", 1)
+    _ = meg.post("/repairs/{id}/payments/{number}/void", :json(reason))
+  }
+
+  id
+}
+
 // Returns the id of a closed repair that has room for just one more payment or refund.
 fn prepaid_repair(
   ann: web.Client,
