@@ -29,7 +29,8 @@ None.
 15. Moving my credit never makes or loses money: both entries are recorded, for the same amount, or
     neither is.
 16. My credit is never moved to someone else's repair.
-17. I'm never held to a decision that I didn't give: my words aren't dropped from an answer.
+17. I'm never held to a decision that I didn't give: my words aren't dropped from an answer, and the
+    shop can't keep my part while the server has no room for my withdrawal.
 18. Undoing a move never makes or loses money: both entries are voided, or neither is.
 19. Once my repair is closed, its bill never rises, and only a manager can lower it.
 
@@ -68,6 +69,8 @@ None.
 - An account may send 2,000 consents at once, yes or no, and then one a minute. Past that it gets 429
   `too_often`, unless it's withdrawing a yes.
 - A repeated "no" takes effect each time, even under the same idempotency key.
+- While memory is short, keeping a part gets 507 before any 404 or 409. A retry of a keep that was saved, under
+  the same idempotency key, still gets its first reply.
 - Returning, keeping or writing off a part is final. One that's put back in the watch is `returned`.
 - Nothing happens by the passing of time, and silence is never consent. A watchmaker may close a
   repair as `abandoned`, under the same rule for parts, so it stays open while the shop holds any.

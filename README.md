@@ -85,6 +85,16 @@ is 201, as in `{"amount_cents":35000}`.
   release,** so to undo one of those, void its payment and then its refund. Back up the data before the
   upgrade, since an earlier release won't start on it once it has a new move.
 
+## Keeping a part when memory is short
+
+Keeping a part is final, so the shop can't do it while the owner might have no room to log in and withdraw
+their consent. **`/keep` gets 507 `memory`, and changes nothing, if the memory in use plus 24 MiB is over
+70% of the server's limit.** That's `STET_MEMORY`, or else the container's or the machine's memory. With
+128M it's at about half full, and a server with under 48M may never keep a part.
+
+Raise the limit and restart to go on keeping parts. The rule holds up nothing else, such as returning a
+part, writing one off or an owner's decisions.
+
 ## Replacing the manager
 
 Do this when a manager leaves, or if their password is lost or stolen.
@@ -223,9 +233,8 @@ Of staff:
 - `GET /watchmakers` only answers a manager. Who is on its list is only tested.
 
 All of these trust the server library's sign-in, roles and storage, and the machine's clock. A valid
-request can still fail if it panics, or runs out of time, memory or disk. **On a server that's nearly out
-of memory, an owner may be unable to log in and withdraw consent while the shop can still keep the part**
-(REVIEWS.md).
+request can still fail if it panics, or runs out of time, memory or disk. A part is only kept after
+the check for spare memory has passed. That the check leaves enough is only tested (below).
 
 **Checked by the compiler:** an owner's answer or consent is only recorded by the route for it, and never
 as a side effect of another request. A new kind of change to a repair needs its own claim to keep that
@@ -241,9 +250,10 @@ that a repair is opened for the customer named; lists
 and their filters; accounts, tokens and appointing watchmakers; that data from before payments still
 opens; and that races, crashes, a full disk and retries neither lose an acknowledged change nor repeat
 one. Generated runs compare every repair and list, as each person reads it, with a plain model of a shop
-that has several customers and watchmakers. In those, a watchmaker may own a repair or be dismissed. A
-script fills the server's memory, and checks that an owner who's already signed in can withdraw consent
-for as long as the shop could keep the part.
+that has several customers and watchmakers. In those, a watchmaker may own a repair or be dismissed. Scripts
+fill servers of 32M to 128M, and check that the shop keeps no part once its owner can't log in or withdraw
+consent. One in slow/ does that on the largest repair. The rule goes by the memory at the moment of the
+`/keep`, so a withdrawal that was refused has to be sent again once there's room.
 
 The order of managers is only tested too: who may dismiss whom, that the newest always remains, and
 that a dismissed one can do no more than a customer. Generated runs of starts, appointments, dismissals

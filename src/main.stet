@@ -36,6 +36,13 @@ claim never uses private_rows.read_as except [access.read_repair, state.State.ru
 claim never uses Repair.answer except [estimates.accept_estimate, estimates.decline_estimate]
 claim never uses Repair.set_consent except [parts.set_consent]
 
+// Of these, only `keep_part` keeps one, and it claims to leave the owner room to withdraw.
+claim never uses Repair.settle_part except [
+  parts.return_part,
+  parts.write_off_part,
+  parts.keep_part,
+]
+
 // Only the settings at a start make anyone a manager.
 claim before members.set_role(_, _, role, _, _) { role < roles.manager }
 

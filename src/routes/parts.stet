@@ -4,10 +4,12 @@ import server/http { Created, Reply, Request, Response, SignedIn, Staff }
 import server/rate
 import server/rules
 import server/verbs { Verbs }
+import ../headroom
 import ../record/part { Fate }
 import ../record/refusal { Refusal }
 import ../record/repair { Repair }
 import ../record/words { NewLabel }
+import ../state { database }
 import ./changes { NoFields, Number, Reason, change_repair, check_no_fields }
 import ./views
 
@@ -67,9 +69,20 @@ fn keep_part(
   fields: http.Later<NoFields>,
 ) -> Response {
   claim before Repair.settle_part(_, at, fate, _) { at == number - 1 and fate is :kept }
+  claim before Repair.settle_part(_, _, _, _) { headroom.lets_owner_withdraw returned true }
 
   check_no_fields(body, fields)
-  settle(caller, request, id, number - 1, :kept)
+  has_headroom = headroom.lets_owner_withdraw()
+  database.write(request, caller, (state, tx) => {
+    // This is inside the write, so that a retry of a keep that was saved gets its first reply, and
+    // before the repair is read, since there may be no room for that.
+    if not has_headroom { fail headroom.refusal() }
+
+    changes.apply(edit state, tx, id, (repair, stamp) => {
+      repair.settle_part(number - 1, :kept, stamp)
+      http.json_of(200, views.of_part(repair, number - 1))
+    })
+  })
 }
 
 fn settle(caller: Staff<Text>, request: Request, id: Str, at: Int, fate: Fate) -> Response {

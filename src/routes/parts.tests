@@ -1,3 +1,4 @@
+import runtime
 import tasks
 import server/scenarios { TestClient }
 import ../shop {
@@ -97,6 +98,28 @@ test "a late retry never gives back a consent that was withdrawn, and a no alway
     expect consent(ann, repair, 1, true).status() == 200
     expect consent(no, repair, 1, false).status() == 200
     expect outcome(keep(walt, repair, 1)) == "409 no_consent"
+  })
+}
+
+test "a server that's short of memory keeps no part, but a retry is told of one that it kept"
+    with scenarios {
+  with_removed_part((ann, walt, repair) => {
+    for _ in 0..3 { _ = remove(walt, repair, "dial") }
+    for number in 1..=4 { _ = consent(ann, repair, number, true) }
+    with_key = walt.with_header("idempotency-key", "keep")
+    kept = keep(with_key, repair, 1)
+
+    runtime.simulate_memory_shortage(true)
+    refused = keep(walt, repair, 2)
+    expect outcome(refused) == "507 memory" and refused.text_at("message").contains("kept")
+    expect ann.get(repair).text_at("parts.1.status") == "held"
+    expect kept.status() == 200 and keep(with_key, repair, 1).body == kept.body
+    expect consent(ann, repair, 3, false).status() == 200
+    expect give_back(walt, repair, 3).status() == 200
+    expect write_off(walt, repair, 4, "Rust").status() == 200
+
+    runtime.simulate_memory_shortage(false)
+    expect keep(walt, repair, 2).status() == 200
   })
 }
 

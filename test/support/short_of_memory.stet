@@ -37,7 +37,11 @@ fn Shop.add(self, path: Url, body: json.Whole) -> web.Response? {
   match @meg.send(path, web.Request { method: "POST", body: :json(body) }) {
     :response(reply) if reply.status == 201 => reply
     :response(reply) if reply.status is 503 | 507 => none
-    else => panic("an entry was neither saved nor refused for lack of room")
+
+    // A change that's stopped for lack of memory as it's being saved gets this.
+    :response(reply) if reply.status == 500 and reply.body.contains(`"unsure"`) => none
+    :response(reply) => panic("an entry got {reply.status}")
+    failure => panic("an entry got no reply: {failure}")
   }
 }
 
@@ -117,14 +121,12 @@ pub fn Shop.keep_while_filling(self, id: Str, dials: Int, step: Int) -> Int {
   for number in 1..=dials {
     (login, withdrawal) = (try_logging_in(), @consent(id, number, false))
     _ = @consent(id, number, true)
-    if @keep(id, number) == 200 {
-      if login != 200 or withdrawal != 200 {
-        panic("a dial was kept, though a login got {login} and a withdrawal {withdrawal}")
-      }
-
-      kept += 1
+    keep = @keep(id, number)
+    if (login, withdrawal) != (200, 200) and keep != 507 {
+      panic("a login got {login} and a withdrawal {withdrawal}, but a keep got {keep}")
     }
 
+    if keep == 200 { kept += 1 }
     if not @add_large_repairs(step) { return kept }
   }
 
