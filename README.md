@@ -205,9 +205,9 @@ Of moving a credit:
 
 Those hold at the moment of the move. Of undoing one:
 
-- A move's two entries are stored naming each other, and no change voids one without giving the other the
-  same explanation, name and time. That doesn't cover typed entries, or moves from earlier releases.
-- Voiding a payment or a refund changes no other one, on any repair, except its other half.
+- A move's two entries are stored naming each other. Voiding either gives both the same explanation, name
+  and time. That doesn't cover typed entries, or moves from earlier releases.
+- Voiding a payment or a refund changes nothing else, on any repair, except its other half.
 
 It's only tested that a request moves the credit between the repairs that it names, and that a crash or a
 retry leaves both entries or neither, once, whether it's moving or undoing. So are the notes' words, the
@@ -243,7 +243,8 @@ up, in or out, changing one's own password, being given a role, or being added a
 So staff can't rename, shut or delete someone's account, or reset its password (package.stet).
 
 **Checked on every call:** an explanation has at least one letter or digit, and each text, price,
-amount and estimate is within its limits. A request that changes someone's role changes no repair.
+amount and estimate is within its limits. A request that changes someone's role changes no repair. No change
+is saved that voids one entry of a move without the other, apart from earlier releases' moves.
 
 **Only tested:** what's named as such above; that a body with words that would be dropped is refused;
 that a repair is opened for the customer named; lists

@@ -36,6 +36,9 @@ claim never uses private_rows.read_as except [access.read_repair, state.State.ru
 claim never uses Repair.answer except [estimates.accept_estimate, estimates.decline_estimate]
 claim never uses Repair.set_consent except [parts.set_consent]
 
+// That function voids both entries of a move.
+claim never uses Repair.void_payment except [payments.void_entry]
+
 // Of these, only `keep_part` keeps one, and it claims to leave the owner room to withdraw.
 claim never uses Repair.settle_part except [
   parts.return_part,

@@ -481,6 +481,25 @@ pub fn Repair.void_payment(
   @payments[at].voided = Voiding { explanation, recorded }
 }
 
+// The only difference is that this payment or refund has been voided.
+pub spec fn voids_entry(
+  was: Repair,
+  now: Repair,
+  at: Int,
+  explanation: Str,
+  recorded: Stamp,
+) -> Bool {
+  now == Repair { ..was, payments: now.payments }
+    and now.payments.size == was.payments.size
+    and now.payments.get(at)?.voided is some(voiding)
+    and voiding.explanation == explanation
+    and voiding.recorded == recorded
+    and (Payment { ..now.payments[at], voided: none }) == was.payments[at]
+    and every other in 0..now.payments.size {
+      other == at or now.payments[other] == was.payments[other]
+    }
+}
+
 // Refunds what's due on this repair, pays that towards `other`, and returns the amount.
 pub fn Repair.move_credit(
   edit self,

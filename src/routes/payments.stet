@@ -5,10 +5,10 @@ import server/private_rows { Private }
 import server/saved_state { Tx }
 import server/verbs { Verbs }
 import ../access
-import ../record/payment { Amount, Kind, Link, Method, Payment }
-import ../record/repair { Repair }
+import ../record/payment { Amount, Kind, Link, Method }
+import ../record/repair { Repair, voids_entry }
+import ../record/stamp { Stamp }
 import ../record/words { Explanation, Note }
-import ../record/work { Voiding }
 import ../state { State, database }
 import ./changes { Number, Reason, change_repair }
 import ./views
@@ -58,19 +58,23 @@ fn void_entry(
   at: Int,
   explanation: Explanation,
 ) -> views.PaymentView {
-  // The entry that was named is voided as it was sent.
+  // The entry that was named is voided as it was sent, and so is any other half, which names it.
   claim if succeeds {
-    stored_entry(state, id, at)?.voided == Voiding { explanation, recorded: access.stamp_of(tx) }
+    voids(old state, state, id, at, explanation, access.stamp_of(tx))
   }
 
-  // No entry changes but that one and its other half.
-  claim every any_id: Text {
-    every any_at: Int {
-      (any_id == id and any_at == at)
-        or (stored_entry(old state, id, at)?.other_half is some(link)
-          and link.repair_id == any_id
-          and link.at == any_at)
-        or stored_entry(state, any_id, any_at) == stored_entry(old state, any_id, any_at)
+  claim if succeeds and other_half(old state, id, at) is some(link) {
+    voids(old state, state, link.repair_id, link.at, explanation, access.stamp_of(tx))
+      and other_half(old state, link.repair_id, link.at) is some(way_back)
+      and way_back.repair_id == id
+      and way_back.at == at
+  }
+
+  claim if succeeds {
+    every any_id: Text {
+      any_id == id
+        or other_half(old state, id, at)?.repair_id == any_id
+        or identical(state.repairs.row(any_id), (old state).repairs.row(any_id))
     }
   }
 
@@ -96,8 +100,25 @@ fn void_entry(
   view
 }
 
-spec fn stored_entry(state: State, id: Str, at: Int) -> Payment? {
+spec fn other_half(state: State, id: Str, at: Int) -> Link? {
   row = try state.repairs.row(id)
   repair = try row.read(private_rows.read_as(row.owner))
-  repair.payments.get(at)
+  repair.payments.get(at)?.other_half
+}
+
+// The stored repair has had this entry voided, and nothing else changed.
+spec fn voids(
+  before: State,
+  after: State,
+  id: Str,
+  at: Int,
+  explanation: Str,
+  stamp: Stamp,
+) -> Bool {
+  (some(old_row), some(new_row)) = (before.repairs.row(id), after.repairs.row(id)) else return false
+  reader = private_rows.read_as(old_row.owner)
+  (some(was), some(now)) = (old_row.read(reader), new_row.read(reader)) else return false
+  new_row.owner == old_row.owner
+    and now.owner.id == new_row.owner
+    and voids_entry(was, now, at, explanation, stamp)
 }
