@@ -53,7 +53,7 @@ None.
 - A repair opened for the wrong account is closed as `canceled`, and another is opened. It's never
   moved or hidden.
 - A revision is a whole estimate, and replaces the accepted one only when it's accepted. Until then,
-  and if it's declined, work goes on under the accepted one.
+  and if it's declined, work goes on under the accepted one, even if the revision is cheaper.
 - A revision has to cover what's already on the bill, or it can't be written or accepted. So a discount
   on work that's done takes voiding the charge, and recording a lower one.
 - Only the newest estimate can be answered, and an answer is final. An unanswered one shows as
@@ -64,13 +64,15 @@ None.
 - No item is charged past its own agreed price, even if the whole bill would be within the estimate.
 - Voiding takes a charge off the bill for good. It needs an explanation, and stays on the record.
 - A removed part can be recorded without an accepted estimate, as when a watch is opened to inspect it.
+- Billing a new part doesn't require recording an original, and none can be recorded after closing.
+- Any watchmaker may write a part off, even one that its owner refused to let the shop keep.
 - Consent is for one part. The owner may change it until the part is settled, and only their latest
   word is kept. The shop still has to record that it kept the part.
 - An account may send 2,000 consents at once, yes or no, and then one a minute. Past that it gets 429
   `too_often`, unless it's withdrawing a yes.
 - A repeated "no" takes effect each time, even under the same idempotency key.
-- While memory is short, keeping a part gets 507 before any 404 or 409. A retry of a keep that was saved, under
-  the same idempotency key, still gets its first reply.
+- While memory is short, keeping a part gets 507 before any 404 or 409. A retry of a keep that was
+  saved, under the same idempotency key, still gets its first reply.
 - Returning, keeping or writing off a part is final. One that's put back in the watch is `returned`.
 - Nothing happens by the passing of time, and silence is never consent. A watchmaker may close a
   repair as `abandoned`, under the same rule for parts, so it stays open while the shop holds any.
@@ -89,7 +91,11 @@ None.
 - A list's `customer` is matched as when opening a repair. An unknown name gives an empty list, and to a
   customer every name but their own is unknown. A filter that's left empty filters nothing.
 - Accounts can't be deleted, since the record names them. Nobody can sign up under an email address.
-- A token lasts 30 days. A new password ends the account's other tokens.
+- A token lasts 30 days, and an account has up to 20, so a further login ends the least recently used. A
+  new password ends the account's other tokens.
+- A run of wrong passwords for a name gets that address 429, even with the right one. Behind a proxy,
+  everyone counts as one address until `STET_BEHIND_PROXY` is set.
+- `/healthz` gives 200 even when the disk is full and nothing can be saved.
 - Staff can't reset a customer's password, since they could then consent in that customer's name.
 - Money is whole cents in the shop's one currency, up to 10,000,000,000 for a line, and from 1 to
   1,000,000,000,000 for a payment or a refund. Any tax is part of the price.

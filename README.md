@@ -143,10 +143,10 @@ Managers from releases that kept no order can't dismiss each other, so add a new
 A `?` marks an optional field. A change to a repair that has anything else in its body gets 400, and
 records nothing. So an estimate can't be accepted in part or on a condition: ask for a revision.
 
-A refusal looks like `{"error":"over_estimate","message":"…"}`, and
-src/record/refusal.stet lists a repair's codes. Send an `idempotency-key` header with a change to a
-repair, and retrying it within a day won't record it twice. The exception is `shop_may_keep: false`,
-which takes effect each time that it's sent.
+A refusal looks like `{"error":"over_estimate","message":"…"}`, and src/record/refusal.stet lists a
+repair's codes. Send an `idempotency-key` header with a change to a repair, and retrying it within a day
+won't record it twice. The exception is `shop_may_keep: false`, which takes effect each time that it's
+sent.
 
 ## What's proved
 
@@ -233,8 +233,8 @@ Of staff:
 - `GET /watchmakers` only answers a manager. Who is on its list is only tested.
 
 All of these trust the server library's sign-in, roles and storage, and the machine's clock. A valid
-request can still fail if it panics, or runs out of time, memory or disk. A part is only kept after
-the check for spare memory has passed. That the check leaves enough is only tested (below).
+request can still fail if it panics, or runs out of time, memory or disk. A part is only kept after the
+check for spare memory has passed. That the check leaves enough is only tested (below).
 
 **Checked by the compiler:** an owner's answer or consent is only recorded by the route for it, and never
 as a side effect of another request. A new kind of change to a repair needs its own claim to keep that
@@ -242,19 +242,19 @@ true. No code skips the store's proofs or acts for another account. An account o
 up, in or out, changing one's own password, being given a role, or being added as a manager at a start.
 So staff can't rename, shut or delete someone's account, or reset its password (package.stet).
 
-**Checked on every call:** an explanation has at least one letter or digit, and each text, price,
-amount and estimate is within its limits. A request that changes someone's role changes no repair. No change
-is saved that voids one entry of a move without the other, apart from earlier releases' moves.
+**Checked on every call:** an explanation has at least one letter or digit, and each text, price, amount
+and estimate is within its limits. A request that changes someone's role changes no repair. No change is
+saved that voids one entry of a move without the other, apart from earlier releases' moves.
 
 **Only tested:** what's named as such above; that a body with words that would be dropped is refused;
-that a repair is opened for the customer named; lists
-and their filters; accounts, tokens and appointing watchmakers; that data from before payments still
-opens; and that races, crashes, a full disk and retries neither lose an acknowledged change nor repeat
-one. Generated runs compare every repair and list, as each person reads it, with a plain model of a shop
-that has several customers and watchmakers. In those, a watchmaker may own a repair or be dismissed. Scripts
-fill servers of 32M to 128M, and check that the shop keeps no part once its owner can't log in or withdraw
-consent. One in slow/ does that on the largest repair. The rule goes by the memory at the moment of the
-`/keep`, so a withdrawal that was refused has to be sent again once there's room.
+that a repair is opened for the customer named; lists and their filters; accounts, tokens and appointing
+watchmakers; that data from before payments still opens; and that races, crashes, a full disk and
+retries neither lose an acknowledged change nor repeat one. Generated runs compare every repair and
+list, as each person reads it, with a plain model of a shop that has several customers and watchmakers.
+In those, a watchmaker may own a repair or be dismissed. Scripts fill servers of 32M to 128M, and check
+that the shop keeps no part once its owner can't log in or withdraw consent. One in slow/ does that on
+the largest repair. The rule goes by the memory at the moment of the `/keep`, so a withdrawal that was
+refused has to be sent again once there's room.
 
 The order of managers is only tested too: who may dismiss whom, that the newest always remains, and
 that a dismissed one can do no more than a customer. Generated runs of starts, appointments, dismissals

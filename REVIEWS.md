@@ -1,4 +1,6 @@
 # Reviews
+Both bugs below are fixed, and the owner has settled every question. README.md and NOTES.md say what
+holds today.
 
 ## 2027-01-06, at a3b3afa
 One bug, which takes a server that's nearly out of memory. None was found in moving a credit.
