@@ -86,7 +86,7 @@ test "a collector's credits go towards her other watches" with scenarios {
     people = People { walt, ann }
 
     a = closed_repair(walt, ann, bill: 5_000, paid: 40_000, ending: "canceled")
-    b = agreed_repair(walt, ann, "Overhaul", 90_000)
+    b = agreed_repair(walt, ann, [("Overhaul", 90_000)])
     people.put_it_towards_an_open_repair(a, b)
     people.retry_after_a_crash(a, b)
 
@@ -95,8 +95,8 @@ test "a collector's credits go towards her other watches" with scenarios {
     people.put_it_towards_a_final_bill(c, d)
 
     e = closed_repair(walt, ann, bill: 1_000, paid: 4_000)
-    f = agreed_repair(walt, bo, "Overhaul", 100_000)
-    g = agreed_repair(walt, ann, "Overhaul", 100_000)
+    f = agreed_repair(walt, bo, [("Overhaul", 100_000)])
+    g = agreed_repair(walt, ann, [("Overhaul", 100_000)])
     people.make_mistakes(b, d, e, f, g)
     people.run_out_of_room(e, g)
     people.race_and_then_undo_it(e, b)

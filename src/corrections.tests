@@ -102,8 +102,8 @@ test "slips in answers, parts and money are refused or put right" with scenarios
     people.settle_parts_with_a_note(a)
 
     b = shop.closed_repair(walt, ann, bill: 5_000, paid: 40_000)
-    c = shop.agreed_repair(walt, ann, "Overhaul", 90_000)
-    d = shop.agreed_repair(walt, ann, "Overhaul", 90_000)
+    c = shop.agreed_repair(walt, ann, [("Overhaul", 90_000)])
+    d = shop.agreed_repair(walt, ann, [("Overhaul", 90_000)])
     people.undo_a_move(b, c)
     people.undo_a_credit_that_moved_on(b, c, d)
     people.void_what_only_looks_like_a_move(b, d)

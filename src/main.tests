@@ -36,7 +36,7 @@ fn set_up_customer(name: Str) -> Customer {
   collected = shop.open_repair(meg, name)
   _ = (shop.close(meg, collected), shop.hand_over(meg, collected, to: "{name} senior"))
   overpaid = shop.closed_repair(meg, owner, bill: 1, paid: 2)
-  _ = shop.move_credit(meg, overpaid, shop.agreed_repair(meg, owner, "{name} clean", 9))
+  _ = shop.move_credit(meg, overpaid, shop.agreed_repair(meg, owner, [("{name} clean", 9)]))
   _ = shop.void_payment(meg, overpaid, 2)  // so that a search has a credit to move
   Customer {
     people: [owner],
@@ -189,7 +189,7 @@ test "whatever fails, a credit is moved whole or not at all, and a retry doesn't
   with_server(() => {
     (ann, meg) = (sign_up("ann"), manager())
     from = shop.closed_repair(meg, ann, bill: 10, paid: 40)
-    to = shop.agreed_repair(meg, ann, "clean", 200)
+    to = shop.agreed_repair(meg, ann, [("clean", 200)])
     with_key = meg.with_header("idempotency-key", "move")
 
     moved = simulate(() => shop.move_credit(with_key, from, to))
@@ -211,7 +211,7 @@ test "whatever fails, a move is undone whole or not at all" with scenarios {
   with_server(() => {
     (ann, meg) = (sign_up("ann"), manager())
     from = shop.closed_repair(meg, ann, bill: 10, paid: 40)
-    to = shop.agreed_repair(meg, ann, "clean", 200)
+    to = shop.agreed_repair(meg, ann, [("clean", 200)])
     expect shop.move_credit(meg, from, to).status() == 201
     with_key = meg.with_header("idempotency-key", "undo")
 

@@ -347,21 +347,27 @@ fn entry_in(seen: Reply, record: Record, step: Step) -> Text? {
   }
 }
 
-// Returns the stamp that the client's request should have, and its reply. Only the reply has the
-// exact time, which has to fall within the request.
-fn timed(client: TestClient, stamp: Str, request: fn() -> Reply) -> (Signed, Reply) {
+// Returns the stamp that the client's request should have, and its reply. Only the server has the
+// exact time, which has to fall within the request. `find_time` returns it as JSON.
+fn timed(
+  client: TestClient,
+  request: fn() -> Reply,
+  find_time: fn(Reply) -> Text,
+) -> (Signed, Reply) {
   move_clock(minute)
   sent = Moment.from_ms(checkpoint().at)
   reply = request()
-  at = if reply.status() < 300 { json.decode<Moment>(reply.json_at("{stamp}.at")) } else { sent }
-  expect sent <= at <= Moment.from_ms(checkpoint().at)
+  answered = Moment.from_ms(checkpoint().at)
+  at = if reply.status() < 300 { json.decode<Moment>(find_time(reply)) } else { sent }
+  expect sent <= at <= answered
   (Signed { by: client.name, at }, reply)
 }
 
 fn open(watchmaker: TestClient, customer: Str) -> Record {
   watch = "{customer}'s Omega"
   body = json.object().put("customer", customer).put("watch", watch).finish()
-  (opened, reply) = timed(watchmaker, "opened", () => watchmaker.post("/repairs", body))
+  (opened, reply) =
+    timed(watchmaker, () => watchmaker.post("/repairs", body), it => it.json_at("opened.at"))
   record = Record {
     id: reply.text_at("id"),
     customer,
@@ -379,7 +385,11 @@ fn open(watchmaker: TestClient, customer: Str) -> Record {
 
 // Takes the step on the server and in the model, and compares the reply.
 fn take_step(client: TestClient, edit record: Record, step: Step, words: Str, is_manager: Bool) {
-  (signed, reply) = timed(client, stamp_in_reply(step), () => send(client, record, step, words))
+  (signed, reply) = timed(
+    client,
+    () => send(client, record, step, words),
+    it => it.json_at("{stamp_in_reply(step)}.at"),
+  )
   is_allowed = record.apply(step, words, signed, is_manager)
   expect reply.status() < 500 and (reply.status() < 300) == is_allowed
   if not is_allowed { return }
@@ -442,8 +452,11 @@ fn Shop.work_on_repair(edit self, step: Step, words: Str) {
 // Voids the entry at `at` on the bench, which is one of these two.
 fn Shop.undo_move(edit self, client: TestClient, halves: [Half], at: Int, words: Str) {
   path = @records[@bench].path()
-  (signed, reply) =
-    timed(client, "voided.recorded", () => shop.void_payment(client, path, at + 1, words))
+  (signed, reply) = timed(
+    client,
+    () => shop.void_payment(client, path, at + 1, words),
+    it => it.json_at("voided.recorded.at"),
+  )
   var records = copy @records
   for half in halves {
     if not records[half.record].void_payment(half.at, words, signed) {
@@ -463,26 +476,21 @@ fn Shop.move_credit(edit self, to_at: Int) {
     expect shop.move_credit(client, from.path(), to.path()).status() == 403
   }
 
+  // This reply has no stamp, so the exact time comes from the new refund.
   client = @watchmaker()
-  move_clock(minute)
-  sent = Moment.from_ms(checkpoint().at)
-  reply = shop.move_credit(client, from.path(), to.path())
+  (signed, reply) = timed(
+    client,
+    () => shop.move_credit(client, from.path(), to.path()),
+    _ => client.get(from.path()).json_at("payments.{from.payments.size}.recorded.at"),
+  )
+
   if to_at == @bench {
     expect reply.status() == 400
     return
   }
 
-  // This reply has no stamp, so the exact time comes from the new refund.
-  var at = sent
-  if reply.status() < 300 {
-    at = json.decode<Moment>(
-      client.get(from.path()).json_at("payments.{from.payments.size}.recorded.at")
-    )
-    expect sent <= at <= Moment.from_ms(checkpoint().at)
-  }
-
   credit = -from.balance_cents
-  match from.move_credit(edit to, Signed { by: client.name, at }) {
+  match from.move_credit(edit to, signed) {
     some(code) => expect shop.outcome(reply) == "409 {code}"
     none => {
       expect reply.status() == 201 and reply.int_at("amount_cents") == credit

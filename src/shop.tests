@@ -176,19 +176,26 @@ pub fn hand_over(watchmaker: TestClient, repair: Str, why: Str? = none, to: Str 
   watchmaker.post("{repair}/handover", body.finish())
 }
 
-// Returns the path of a new repair, with a cleaning that its owner has accepted and is billed for.
-pub fn billed_repair(watchmaker: TestClient, owner: TestClient, cents: Int) -> Text {
+// Returns the path of a new repair, whose owner has accepted an estimate of these items and prices.
+pub fn agreed_repair(watchmaker: TestClient, owner: TestClient, prices: [(Text, Int)]) -> Text {
   repair = open_repair(watchmaker, owner.name)
-  _ = (quote(watchmaker, repair, [("clean", cents)]), accept(owner, repair, 1))
-  expect charge(watchmaker, repair, "clean", cents).status() == 201
+  _ = quote(watchmaker, repair, prices)
+  expect accept(owner, repair, 1).status() == 200
   repair
 }
 
-// Returns the path of a new repair, whose owner has accepted an estimate for this item.
-pub fn agreed_repair(watchmaker: TestClient, owner: TestClient, item: Str, cents: Int) -> Text {
-  repair = open_repair(watchmaker, owner.name)
-  _ = quote(watchmaker, repair, [(item, cents)])
-  expect accept(owner, repair, 1).status() == 200
+// Gives the scene Ann, Walt, and the path of a repair for which she has accepted these prices.
+pub fn with_agreed_repair(prices: [(Text, Int)], scene: fn(TestClient, TestClient, Str)) {
+  with_server(() => {
+    (ann, walt) = (sign_up("ann"), hire("walt"))
+    scene(ann, walt, agreed_repair(walt, ann, prices))
+  })
+}
+
+// Returns the path of a new repair, with a cleaning that its owner has accepted and is billed for.
+pub fn billed_repair(watchmaker: TestClient, owner: TestClient, cents: Int) -> Text {
+  repair = agreed_repair(watchmaker, owner, [("clean", cents)])
+  expect charge(watchmaker, repair, "clean", cents).status() == 201
   repair
 }
 
@@ -200,7 +207,7 @@ pub fn closed_repair(
   paid: Int,
   ending: Str = "completed",
 ) -> Text {
-  repair = agreed_repair(watchmaker, owner, "Service", max(bill, paid))
+  repair = agreed_repair(watchmaker, owner, [("Service", max(bill, paid))])
   _ = (pay(watchmaker, repair, paid), charge(watchmaker, repair, "Service", bill))
   expect close(watchmaker, repair, ending).int_at("balance_cents") == bill - paid
   repair

@@ -25,8 +25,24 @@ const true_stamps = "each entry says who made it, and when"
 const no_new_manager = "no request makes anyone a manager"
 const staff_alone = "a change of staff changes no repair"
 
-// Returns the first rule that stops `user` replacing a stored repair. Walt is a watchmaker, and Meg
-// is the manager.
+// A change that this user is making. Walt is a watchmaker, and Meg is the manager.
+fn change_by(user: Str) -> Tx {
+  role = match user {
+    "meg" => roles.manager
+    "walt" => roles.watchmaker
+    else => roles.customer
+  }
+
+  saved_state.fake_tx(user, Moment.epoch(), role)
+}
+
+// Returns the first rule that stops this change.
+fn verdict_on(take tx: Tx, before: State, after: State) -> Text {
+  saved_state.run_rules(before, after, edit tx)
+  if tx.broken_rule is some(rule) { "{rule.text()}" } else { allowed }
+}
+
+// Returns the first rule that stops `user` replacing a stored repair.
 fn verdict(user: Str, was: Repair?, now: Repair?) -> Text {
   var before = State {}
   if was is some(repair) { before.repairs.put("1", Private(repair.owner.id, repair)) }
@@ -37,15 +53,7 @@ fn verdict(user: Str, was: Repair?, now: Repair?) -> Text {
     none => after.repairs.remove("1")
   }
 
-  role = match user {
-    "meg" => roles.manager
-    "walt" => roles.watchmaker
-    else => roles.customer
-  }
-
-  var tx = saved_state.fake_tx(user, Moment.epoch(), role)
-  saved_state.run_rules(before, after, edit tx)
-  if tx.broken_rule is some(rule) { "{rule.text()}" } else { allowed }
+  verdict_on(change_by(user), before, after)
 }
 
 test "a repair is never removed, or given to someone else" {
@@ -70,9 +78,7 @@ test "a repair can't be opened with the owner's decisions already in it, or alre
 test "a repair can't be stored under someone other than its owner" {
   var after = State {}
   after.repairs.put("1", Private("bo", repair_of("ann")))
-  var tx = saved_state.fake_tx("walt", Moment.epoch(), roles.watchmaker)
-  saved_state.run_rules(State {}, after, edit tx)
-  expect tx.broken_rule is some(rule) and "{rule.text()}" == opens_blank
+  expect verdict_on(change_by("walt"), State {}, after) == opens_blank
 }
 
 test "a repair's owner and watch are never renamed" {
@@ -238,10 +244,8 @@ test "no change refunds one owner and pays for another" {
   after.repairs.put("1", Private("ann", paid(anns, 2, kind)))
   after.repairs.put(other_id, Private(owner, paid(other, 2)))
 
-  var tx = saved_state.fake_tx("walt", Moment.epoch(), roles.watchmaker)
-  saved_state.run_rules(before, after, edit tx)
-  broken = if tx.broken_rule is some(rule) { "{rule.text()}" } else { allowed }
-  expect broken == if owner == "bo" and kind is :refund { own_credit } else { allowed }
+  expect verdict_on(change_by("walt"), before, after)
+    == if owner == "bo" and kind is :refund { own_credit } else { allowed }
 }
 
 test "no change voids one entry of a move, unless it voids the other in the same words" {
@@ -259,10 +263,8 @@ test "no change voids one entry of a move, unless it voids the other in the same
   after.repairs.put("1", Private("ann", from))
   after.repairs.put("2", Private("ann", to))
 
-  var tx = saved_state.fake_tx("walt", Moment.epoch(), roles.watchmaker)
-  saved_state.run_rules(before, after, edit tx)
-  broken = if tx.broken_rule is some(rule) { "{rule.text()}" } else { allowed }
-  expect broken == if for_refund == for_payment { allowed } else { voided_together }
+  expect verdict_on(change_by("walt"), before, after)
+    == if for_refund == for_payment { allowed } else { voided_together }
 }
 
 test "only a watchmaker hands a watch over, and that's never rewritten" {
@@ -365,8 +367,7 @@ fn verdict_on_role(role: Int, now: Repair? = none) -> Text {
   var tx = saved_state.fake_tx("walt", Moment.epoch(), roles.manager + 1)
   bo = members.add_account(edit tx, "bo", members.no_password(), database)
   members.set_role(edit tx, bo.id, role, members.allowed_by_app(), database)
-  saved_state.run_rules(before, after, edit tx)
-  if tx.broken_rule is some(rule) { "{rule.text()}" } else { allowed }
+  verdict_on(tx, before, after)
 }
 
 test "no request makes anyone a manager" {

@@ -1,19 +1,11 @@
 import tasks
-import server/scenarios { TestClient }
+import server/scenarios
 import ../shop {
-  accept, charge, decline, hire, open_repair, outcome, quote, sign_up, void, with_server,
+  accept, charge, decline, hire, open_repair, outcome, quote, sign_up, void, with_agreed_repair,
+  with_server,
 }
 
-// Ann has accepted a cleaning for 200 and a spring for 50.
-fn with_agreed_repair(scene: fn(TestClient, TestClient, Str)) {
-  with_server(() => {
-    (ann, walt) = (sign_up("ann"), hire("walt"))
-    repair = open_repair(walt, "ann")
-    _ = quote(walt, repair, [("clean", 200), ("spring", 50)])
-    expect accept(ann, repair, 1).status() == 200
-    scene(ann, walt, repair)
-  })
-}
+const clean_and_spring: List<(Text, Int)> = [("clean", 200), ("spring", 50)]
 
 test "no work is allowed until an estimate is accepted" with scenarios {
   with_server(() => {
@@ -28,7 +20,7 @@ test "no work is allowed until an estimate is accepted" with scenarios {
 }
 
 test "work is billed up to the agreed prices, and not a cent more" with scenarios {
-  with_agreed_repair((ann, walt, repair) => {
+  with_agreed_repair(clean_and_spring, (ann, walt, repair) => {
     expect charge(ann, repair, "clean", 1).status() == 403
     expect charge(walt, repair, "clean", -1).status() == 400
     expect outcome(charge(walt, repair, "polish", 0)) == "409 not_on_estimate"
@@ -46,7 +38,7 @@ test "work is billed up to the agreed prices, and not a cent more" with scenario
 }
 
 test "a revision allows nothing until it's accepted, and then it alone counts" with scenarios {
-  with_agreed_repair((ann, walt, repair) => {
+  with_agreed_repair(clean_and_spring, (ann, walt, repair) => {
     _ = quote(walt, repair, [("clean", 400), ("staff", 90)])
     expect outcome(charge(walt, repair, "staff", 1)) == "409 not_on_estimate"
     expect outcome(charge(walt, repair, "clean", 400)) == "409 over_estimate"
@@ -60,7 +52,7 @@ test "a revision allows nothing until it's accepted, and then it alone counts" w
 }
 
 test "a declined revision leaves the accepted estimate in force" with scenarios {
-  with_agreed_repair((ann, walt, repair) => {
+  with_agreed_repair(clean_and_spring, (ann, walt, repair) => {
     _ = quote(walt, repair, [("staff", 90)])
     expect decline(ann, repair, 2).status() == 200
     expect outcome(charge(walt, repair, "staff", 1)) == "409 not_on_estimate"
@@ -69,7 +61,7 @@ test "a declined revision leaves the accepted estimate in force" with scenarios 
 }
 
 test "a revision has to cover the work that's already on the bill" with scenarios {
-  with_agreed_repair((_, walt, repair) => {
+  with_agreed_repair(clean_and_spring, (_, walt, repair) => {
     _ = charge(walt, repair, "clean", 150)
     expect outcome(quote(walt, repair, [("spring", 900)])) == "409 bill_not_covered"
     expect outcome(quote(walt, repair, [("clean", 149), ("spring", 900)])) == "409 bill_not_covered"
@@ -78,7 +70,7 @@ test "a revision has to cover the work that's already on the bill" with scenario
 }
 
 test "a revision can't be accepted once work has outrun it" with scenarios {
-  with_agreed_repair((ann, walt, repair) => {
+  with_agreed_repair(clean_and_spring, (ann, walt, repair) => {
     _ = quote(walt, repair, [("clean", 200)])
     expect charge(walt, repair, "spring", 50).status() == 201
     expect outcome(accept(ann, repair, 2)) == "409 bill_not_covered"
@@ -88,7 +80,7 @@ test "a revision can't be accepted once work has outrun it" with scenarios {
 }
 
 test "charges that race with each other and with a cheaper revision stay within it" with scenarios {
-  with_agreed_repair((ann, walt, repair) => {
+  with_agreed_repair(clean_and_spring, (ann, walt, repair) => {
     _ = quote(walt, repair, [("clean", 100)])
     (answer, charges) = simulate(
       only: [],
@@ -105,7 +97,7 @@ test "charges that race with each other and with a cheaper revision stay within 
 }
 
 test "voided work comes off the bill, and stays on the record" with scenarios {
-  with_agreed_repair((ann, walt, repair) => {
+  with_agreed_repair(clean_and_spring, (ann, walt, repair) => {
     _ = charge(walt, repair, "clean", 200)
     _ = charge(walt, repair, "spring", 50)
     expect void(ann, repair, 1).status() == 403 and void(walt, repair, 3).status() == 404

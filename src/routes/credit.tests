@@ -13,7 +13,7 @@ fn with_credit(scene: fn(TestClient, TestClient, Str)) {
 test "a credit that the other repair can't take in full isn't moved at all" with scenarios {
   with_credit((ann, walt, from) => {
     unquoted = shop.open_repair(walt, "ann")
-    cheaper = agreed_repair(walt, ann, "clean", 29)
+    cheaper = agreed_repair(walt, ann, [("clean", 29)])
     _ = shop.quote(walt, cheaper, [("clean", 30)])
     for to in [unquoted, cheaper, closed_repair(walt, ann, bill: 30, paid: 1)] {
       earlier = (ann.get(from).body, ann.get(to).body)
@@ -71,7 +71,7 @@ test "a move and a handover each say why they need a closed repair" with scenari
 test "of two credits and a payment that race for the same room, only one is taken" with scenarios {
   with_credit((ann, walt, first) => {
     second = closed_repair(walt, ann, bill: 10, paid: 40)
-    to = agreed_repair(walt, ann, "clean", 59)
+    to = agreed_repair(walt, ann, [("clean", 59)])
     (first_move, second_move, payment) = simulate(only: [], () => {
       tasks.all(
         () => outcome(shop.move_credit(walt, first, to)),
@@ -91,7 +91,7 @@ test "of two credits and a payment that race for the same room, only one is take
 test "of voids at both ends of a move and a refund of its payment, only one is taken"
     with scenarios {
   with_credit((ann, walt, from) => {
-    to = agreed_repair(walt, ann, "clean", 30)
+    to = agreed_repair(walt, ann, [("clean", 30)])
     expect shop.move_credit(walt, from, to).status() == 201
     outcomes = simulate(only: [], () => {
       tasks.all(
@@ -121,7 +121,7 @@ test "however credits are moved and entries voided, no money is made or lost" (s
     with scenarios {
   set_time_limit(120s)
   with_credit((ann, walt, first) => {
-    repairs = [copy first] + List.filled_by(2, _ => agreed_repair(walt, ann, "clean", 90))
+    repairs = [copy first] + List.filled_by(2, _ => agreed_repair(walt, ann, [("clean", 90)]))
     expect shop.pay(walt, repairs[1], 7).status() == 201
     expect shop.move_credit(walt, first, repairs[1]).status() == 201
     var cash = 47

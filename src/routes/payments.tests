@@ -1,22 +1,9 @@
 import tasks
-import server/scenarios { TestClient }
-import ../shop {
-  accept, charge, hire, open_repair, outcome, pay, quote, refund, sign_up, with_server,
-}
-
-// Ann has accepted a cleaning for 200.
-fn with_agreed_repair(scene: fn(TestClient, TestClient, Str)) {
-  with_server(() => {
-    (ann, walt) = (sign_up("ann"), hire("walt"))
-    repair = open_repair(walt, "ann")
-    _ = quote(walt, repair, [("clean", 200)])
-    expect accept(ann, repair, 1).status() == 200
-    scene(ann, walt, repair)
-  })
-}
+import server/scenarios
+import ../shop { accept, charge, outcome, pay, quote, refund, with_agreed_repair }
 
 test "a deposit may reach the latest accepted estimate, and not a cent more" with scenarios {
-  with_agreed_repair((ann, walt, repair) => {
+  with_agreed_repair([("clean", 200)], (ann, walt, repair) => {
     _ = quote(walt, repair, [("clean", 900)])
     expect outcome(pay(walt, repair, 201)) == "409 overpayment"
     for cents in [150, 50] { expect pay(walt, repair, cents).status() == 201 }
@@ -29,7 +16,7 @@ test "a deposit may reach the latest accepted estimate, and not a cent more" wit
 }
 
 test "once a repair is closed, the limit is its bill" with scenarios {
-  with_agreed_repair((ann, walt, repair) => {
+  with_agreed_repair([("clean", 200)], (ann, walt, repair) => {
     _ = (charge(walt, repair, "clean", 120), shop.close(walt, repair))
     expect outcome(pay(walt, repair, 121)) == "409 overpayment"
     expect pay(walt, repair, 120).status() == 201
@@ -38,7 +25,7 @@ test "once a repair is closed, the limit is its bill" with scenarios {
 }
 
 test "a refund may be for all that's been paid, and not a cent more" with scenarios {
-  with_agreed_repair((ann, walt, repair) => {
+  with_agreed_repair([("clean", 200)], (ann, walt, repair) => {
     expect outcome(refund(walt, repair, 1)) == "409 over_refund"
     _ = (charge(walt, repair, "clean", 200), pay(walt, repair, 80))
     expect outcome(refund(walt, repair, 81)) == "409 over_refund"
@@ -48,7 +35,7 @@ test "a refund may be for all that's been paid, and not a cent more" with scenar
 }
 
 test "what's been paid doesn't hold up a discount, a cheaper estimate or closing" with scenarios {
-  with_agreed_repair((ann, walt, repair) => {
+  with_agreed_repair([("clean", 200)], (ann, walt, repair) => {
     _ = (charge(walt, repair, "clean", 200), pay(walt, repair, 200))
     expect shop.void(walt, repair, 1).status() == 200
     expect quote(walt, repair, [("look", 5)]).status() == 201
@@ -62,7 +49,7 @@ test "what's been paid doesn't hold up a discount, a cheaper estimate or closing
 
 test "a voided payment stays listed and no longer counts, unless it's been refunded"
     with scenarios {
-  with_agreed_repair((ann, walt, repair) => {
+  with_agreed_repair([("clean", 200)], (ann, walt, repair) => {
     _ = (pay(walt, repair, 50), pay(walt, repair, 30), refund(walt, repair, 31))
     expect shop.void_payment(ann, repair, 2).status() == 403
     expect shop.void_payment(walt, repair, 4).status() == 404
@@ -78,7 +65,7 @@ test "a voided payment stays listed and no longer counts, unless it's been refun
 }
 
 test "a refund can be voided even if that leaves the owner overpaid" with scenarios {
-  with_agreed_repair((ann, walt, repair) => {
+  with_agreed_repair([("clean", 200)], (ann, walt, repair) => {
     _ = (pay(walt, repair, 200), refund(walt, repair, 200), pay(walt, repair, 200))
     expect shop.void_payment(walt, repair, 2).status() == 200
     expect shop.money(ann, repair) == (400, -400)
@@ -86,7 +73,7 @@ test "a refund can be voided even if that leaves the owner overpaid" with scenar
 }
 
 test "a payment that's refunded and voided at once only comes off once" with scenarios {
-  with_agreed_repair((ann, walt, repair) => {
+  with_agreed_repair([("clean", 200)], (ann, walt, repair) => {
     _ = pay(walt, repair, 200)
     outcomes = simulate(only: [], () => {
       tasks.all(
@@ -101,7 +88,7 @@ test "a payment that's refunded and voided at once only comes off once" with sce
 }
 
 test "a payment needs a known kind and method, and an amount within its limits" with scenarios {
-  with_agreed_repair((ann, walt, repair) => {
+  with_agreed_repair([("clean", 200)], (ann, walt, repair) => {
     long_note = "a".repeat(1_001)
     bodies: List<(Text, Text)> = [
       ("kind", `{"kind":"deposit","amount_cents":1,"method":"cash"}`),
@@ -125,7 +112,7 @@ test "a payment needs a known kind and method, and an amount within its limits" 
 
 test "payments that race with each other and with the closing stay within the limit"
     with scenarios {
-  with_agreed_repair((ann, walt, repair) => {
+  with_agreed_repair([("clean", 200)], (ann, walt, repair) => {
     _ = charge(walt, repair, "clean", 100)
     (closing, payments) = simulate(only: [], () => {
       tasks.all(
