@@ -1,11 +1,13 @@
-// Tests of the whole server. Each finds the routes by itself, including any that are added.
+// Tests of the whole server. Those of access, privacy and the store's rules find the routes by
+// themselves, including any that are added. The crash tests at the end only cover the requests that
+// they send, so a new kind of change needs adding to those.
 import json
 import tasks
 import server/access_test { Customer }
 import server/request_search
 import server/scenarios { Reply, TestClient, anonymous, power_loss, start }
 import server/two_worlds
-import ./shop { log_in, manager, sign_up, with_server }
+import ./shop { Money, log_in, manager, sign_up, with_server }
 
 fn set_up_customer(name: Str) -> Customer {
   password = "{name} password"
@@ -193,7 +195,7 @@ test "whatever fails, a credit is moved whole or not at all, and a retry doesn't
     with_key = meg.with_header("idempotency-key", "move")
 
     moved = simulate(() => shop.move_credit(with_key, from, to))
-    paid = (shop.money(ann, from).0, shop.money(ann, to).0)
+    paid = (shop.money(ann, from).paid, shop.money(ann, to).paid)
     expect paid == (10, 30) or (paid == (40, 0) and moved.end is not :status(201))
 
     retry = shop.move_credit(with_key, from, to)
@@ -201,7 +203,8 @@ test "whatever fails, a credit is moved whole or not at all, and a retry doesn't
 
     power_loss()
     start([])
-    expect shop.money(ann, from) == (10, 0) and shop.money(ann, to) == (30, -30)
+    expect shop.money(ann, from) == Money { paid: 10, balance: 0 }
+    expect shop.money(ann, to) == Money { paid: 30, balance: -30 }
     expect ann.get(from).int_at("payments.size") == 2 and ann.get(to).int_at("payments.size") == 1
   })
 }
@@ -216,12 +219,12 @@ test "whatever fails, a move is undone whole or not at all" with scenarios {
     with_key = meg.with_header("idempotency-key", "undo")
 
     undone = simulate(() => shop.void_payment(with_key, from, 2))
-    paid = (shop.money(ann, from).0, shop.money(ann, to).0)
+    paid = (shop.money(ann, from).paid, shop.money(ann, to).paid)
     expect paid == (40, 0) or (paid == (10, 30) and undone.end is not :status(200))
     expect shop.void_payment(with_key, from, 2).status() == 200
 
     power_loss()
     start([])
-    expect (shop.money(ann, from).0, shop.money(ann, to).0) == (40, 0)
+    expect (shop.money(ann, from).paid, shop.money(ann, to).paid) == (40, 0)
   })
 }

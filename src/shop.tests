@@ -219,10 +219,12 @@ pub fn listed(client: TestClient, query: Str) -> List<Text> {
   List.filled_by(page.int_at("repairs.size"), at => "/repairs/{page.text_at("repairs.{at}.id")}")
 }
 
-// What's been paid, and the balance, as this client reads them.
-pub fn money(client: TestClient, repair: Str) -> (Int, Int) {
+pub data Money { paid: Int, balance: Int }
+
+// A repair's amounts, as this client reads them.
+pub fn money(client: TestClient, repair: Str) -> Money {
   seen = client.get(repair)
-  (seen.int_at("paid_cents"), seen.int_at("balance_cents"))
+  Money { paid: seen.int_at("paid_cents"), balance: seen.int_at("balance_cents") }
 }
 
 // A reply's status, and its error code if it has one, as in "409 closed".

@@ -3,7 +3,7 @@
 import json
 import server/scenarios { kill, start }
 import ./main
-import ./shop { listed }
+import ./shop { Money, listed }
 
 const journal_0: [u8] = embed "../test/data_before_payments/state.0"
 const journal_1: [u8] = embed "../test/data_before_payments/state.1"
@@ -25,7 +25,8 @@ test "a repair that was closed before there were payments starts unpaid, and can
       .replace(`,"paid_cents":0,"balance_cents":45000`, "")
       .replace(`,"payments":[]`, "")
     expect as_it_was.bytes == old_reply.trim()
-    expect shop.money(nora, repair) == (0, 45_000) and nora.get(repair).int_at("payments.size") == 0
+    expect shop.money(nora, repair) == Money { paid: 0, balance: 45_000 }
+    expect nora.get(repair).int_at("payments.size") == 0
     for query in ["waiting=collection", "waiting=payment"] {
       expect listed(nora, query) == [repair]
     }
@@ -55,12 +56,12 @@ test "the entries of a move from before they were linked are still voided alone"
     nora = shop.start_as("nora")
     (from, to) = (copy listed(nora, "status=closed")[0], copy listed(nora, "status=open")[0])
     expect shop.void_payment(nora, to, 1).status() == 200
-    expect (shop.money(nora, from).0, shop.money(nora, to).0) == (5_000, 0)
+    expect (shop.money(nora, from).paid, shop.money(nora, to).paid) == (5_000, 0)
     expect shop.void_payment(nora, from, 2).status() == 200
 
     // A new move of that credit is undone whole.
     expect shop.move_credit(nora, from, to).int_at("amount_cents") == 35_000
     expect shop.void_payment(nora, to, 2).status() == 200
-    expect (shop.money(nora, from).0, shop.money(nora, to).0) == (40_000, 0)
+    expect (shop.money(nora, from).paid, shop.money(nora, to).paid) == (40_000, 0)
   })
 }

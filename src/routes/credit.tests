@@ -1,6 +1,6 @@
 import tasks
 import server/scenarios { TestClient }
-import ../shop { agreed_repair, closed_repair, money, outcome }
+import ../shop { Money, agreed_repair, closed_repair, money, outcome }
 
 // Ann has a closed repair with a refund of 30 due.
 fn with_credit(scene: fn(TestClient, TestClient, Str)) {
@@ -23,7 +23,8 @@ test "a credit that the other repair can't take in full isn't moved at all" with
 
     _ = shop.accept(ann, cheaper, 2)
     expect shop.move_credit(walt, from, cheaper).body == `{"amount_cents":30}`
-    expect money(ann, from) == (10, 0) and money(ann, cheaper) == (30, -30)
+    expect money(ann, from) == Money { paid: 10, balance: 0 }
+    expect money(ann, cheaper) == Money { paid: 30, balance: -30 }
   })
 }
 
@@ -32,7 +33,8 @@ test "a credit can pay off a watch that has gone home" with scenarios {
     to = closed_repair(walt, ann, bill: 31, paid: 1)
     expect shop.hand_over(shop.manager(), to, "On account").status() == 201
     expect shop.move_credit(walt, from, to).status() == 201
-    expect money(ann, to) == (31, 0) and shop.listed(walt, "waiting=payment").is_empty()
+    expect money(ann, to) == Money { paid: 31, balance: 0 }
+    expect shop.listed(walt, "waiting=payment").is_empty()
   })
 }
 
@@ -55,7 +57,7 @@ test "a move needs a watchmaker, and two different repairs that exist" with scen
       expect refused.status() == 400 and refused.text_at("field") == "to"
     }
 
-    expect money(ann, from) == (40, -30)
+    expect money(ann, from) == Money { paid: 40, balance: -30 }
   })
 }
 
@@ -82,9 +84,9 @@ test "of two credits and a payment that race for the same room, only one is take
 
     expect [first_move, second_move, payment].sorted()
       == ["201", "409 overpayment", "409 overpayment"]
-    expect money(ann, to).0 == 30
-    expect money(ann, first).0 == if first_move == "201" { 10 } else { 40 }
-    expect money(ann, second).0 == if second_move == "201" { 10 } else { 40 }
+    expect money(ann, to).paid == 30
+    expect money(ann, first).paid == if first_move == "201" { 10 } else { 40 }
+    expect money(ann, second).paid == if second_move == "201" { 10 } else { 40 }
   })
 }
 
@@ -101,7 +103,7 @@ test "of voids at both ends of a move and a refund of its payment, only one is t
       )
     })
 
-    expect (outcomes, money(ann, from).0, money(ann, to).0) is (
+    expect (outcomes, money(ann, from).paid, money(ann, to).paid) is (
       ("200", "409 already_voided", "409 over_refund"),
       40,
       0,
@@ -140,7 +142,7 @@ test "however credits are moved and entries voided, no money is made or lost" (s
         cash -= reply.int_at("amount_cents")
       }
 
-      expect repairs.map(repair => money(ann, repair).0).sum() == cash
+      expect repairs.map(repair => money(ann, repair).paid).sum() == cash
     }
   })
 }

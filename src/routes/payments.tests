@@ -1,6 +1,6 @@
 import tasks
 import server/scenarios
-import ../shop { accept, charge, outcome, pay, quote, refund, with_agreed_repair }
+import ../shop { Money, accept, charge, outcome, pay, quote, refund, with_agreed_repair }
 
 test "a deposit may reach the latest accepted estimate, and not a cent more" with scenarios {
   with_agreed_repair([("clean", 200)], (ann, walt, repair) => {
@@ -11,7 +11,7 @@ test "a deposit may reach the latest accepted estimate, and not a cent more" wit
 
     expect accept(ann, repair, 2).status() == 200
     expect pay(walt, repair, 700).int_at("number") == 3
-    expect shop.money(ann, repair) == (900, -900)
+    expect shop.money(ann, repair) == Money { paid: 900, balance: -900 }
   })
 }
 
@@ -20,7 +20,7 @@ test "once a repair is closed, the limit is its bill" with scenarios {
     _ = (charge(walt, repair, "clean", 120), shop.close(walt, repair))
     expect outcome(pay(walt, repair, 121)) == "409 overpayment"
     expect pay(walt, repair, 120).status() == 201
-    expect shop.money(ann, repair) == (120, 0)
+    expect shop.money(ann, repair) == Money { paid: 120, balance: 0 }
   })
 }
 
@@ -30,7 +30,7 @@ test "a refund may be for all that's been paid, and not a cent more" with scenar
     _ = (charge(walt, repair, "clean", 200), pay(walt, repair, 80))
     expect outcome(refund(walt, repair, 81)) == "409 over_refund"
     expect refund(walt, repair, 80).status() == 201
-    expect shop.money(ann, repair) == (0, 200)
+    expect shop.money(ann, repair) == Money { paid: 0, balance: 200 }
   })
 }
 
@@ -68,7 +68,7 @@ test "a refund can be voided even if that leaves the owner overpaid" with scenar
   with_agreed_repair([("clean", 200)], (ann, walt, repair) => {
     _ = (pay(walt, repair, 200), refund(walt, repair, 200), pay(walt, repair, 200))
     expect shop.void_payment(walt, repair, 2).status() == 200
-    expect shop.money(ann, repair) == (400, -400)
+    expect shop.money(ann, repair) == Money { paid: 400, balance: -400 }
   })
 }
 
@@ -83,7 +83,7 @@ test "a payment that's refunded and voided at once only comes off once" with sce
     })
 
     expect outcomes is ("201", "409 over_refund") | ("409 over_refund", "200")
-    expect shop.money(ann, repair) == (0, 0)
+    expect shop.money(ann, repair) == Money { paid: 0, balance: 0 }
   })
 }
 
@@ -122,7 +122,7 @@ test "payments that race with each other and with the closing stay within the li
     })
 
     // Only a deposit that came before the closing can be past the bill.
-    (paid, _) = shop.money(ann, repair)
+    paid = shop.money(ann, repair).paid
     expect paid == max(closing.int_at("paid_cents"), 100) and paid <= 200
     expect paid == 100 * payments.count(status => status == 201)
   })
