@@ -7,7 +7,7 @@ fn run(data: Setting, estimates: Int, repairs_for_each_dial: Int) {
   var server = start(data, "128M")
   shop = Shop()
   id = shop.prepare(estimates, dials: 300)
-  shop.fill()
+  _ = shop.fill()
   for number in 1..=300 {
     shop.try_small_repairs(repairs_for_each_dial)
     status = shop.consent(id, number, false)

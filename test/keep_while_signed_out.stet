@@ -7,7 +7,7 @@ fn main() {
   shop = Shop(item_bytes: 193)
   repairs = List.filled_by(300, _ => shop.prepare(estimates: 0, dials: 1))
   _ = shop.ann.post("/logout", :empty)
-  shop.fill()
+  _ = shop.fill()
 
   var refusals = 0
   for id in repairs {

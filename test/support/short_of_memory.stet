@@ -1,13 +1,11 @@
 // Steps for the scripts that fill the built server's memory with Bo's repairs, while the shop
-// holds dials that Ann has said it may keep.
+// holds Ann's dials. A scene has no memory limit to reach.
 import error
 import exec
-import json { Json }
+import json
 import web
+import ./bodies { Line, Opened }
 import ./built_server { sign_in }
-
-data Opened is Json { id: Text }
-data Line is Json { item: Text, kind: Text = "task", price_cents: Int = 1 }
 
 // Each `name` has its own data, and starting one again finds what it saved.
 pub fn start(name: Setting, memory: Setting) -> exec.Child {
@@ -32,64 +30,79 @@ fn status_of(client: web.Client, method: Str, path: Url, body: web.Body) -> Int 
   reply.status
 }
 
-// Returns none if the server has no room for it.
-fn Shop.add(self, path: Url, body: json.Whole) -> web.Response? {
+pub type Entry = repair | estimate
+
+// The server had no room for this entry, and said so with this status.
+pub data NoRoom { entry: Entry, status: Int }
+
+// The usual refusal is 507. Near its limit, the server library may also send 503, or 500 `unsure`
+// if it stops a change as it's being saved.
+fn means_no_room(reply: web.Response) -> Bool {
+  reply.status is 503 | 507 or (reply.status == 500 and reply.body.contains(`"unsure"`))
+}
+
+fn Shop.add(self, entry: Entry, path: Url, body: json.Whole) -> web.Response {
   match @meg.send(path, web.Request { method: "POST", body: :json(body) }) {
     :response(reply) if reply.status == 201 => reply
-    :response(reply) if reply.status is 503 | 507 => none
-
-    // A change that's stopped for lack of memory as it's being saved gets this.
-    :response(reply) if reply.status == 500 and reply.body.contains(`"unsure"`) => none
+    :response(reply) if means_no_room(reply) => fail NoRoom { entry, status: reply.status }
     :response(reply) => panic("an entry got {reply.status}")
     failure => panic("an entry got no reply: {failure}")
   }
 }
 
-fn Shop.open(self, customer: Str) -> Text? {
-  body = json.object().put("customer", customer).put("watch", "x".repeat(200)).finish()
-  json.decode<Opened>((try @add("/repairs", body)).body).id
+// Returns the new repair's id.
+pub fn Shop.open(self, customer: Str) -> Text {
+  opened = @add(:repair, "/repairs", bodies.new_repair(customer, watch: "x".repeat(200)))
+  json.decode<Opened>(opened.body).id
 }
 
-fn Shop.quote(self, id: Str) -> Bool {
-  lines = List.filled_by(100, at => Line { item: "x".repeat(@item_bytes - 3) + at.zero_pad(3) })
-  @add("/repairs/{id}/estimates", json.object().put("lines", lines).finish()) is not none
+pub fn Shop.quote(self, id: Str) {
+  lines = List.filled_by(100, at => {
+    Line { item: "x".repeat(@item_bytes - 3) + at.zero_pad(3), kind: "task", price_cents: 1 }
+  })
+
+  _ = @add(:estimate, "/repairs/{id}/estimates", json.object().put("lines", lines).finish())
 }
 
-// Returns the id of a new repair of Ann's.
+pub fn Shop.remove_dial(self, id: Str) {
+  _ = @meg.post("/repairs/{id}/parts", :json(`{"description":"dial"}`))
+}
+
+// Returns the id of a new repair of Ann's, whose dials she has said that the shop may keep.
 pub fn Shop.prepare(self, estimates: Int, dials: Int) -> Text {
-  id = @open("ann") else panic("the server is full already")
-  for _ in 0..estimates {
-    if not @quote(id) { panic("the server is full already") }
-  }
-
+  id = @open("ann")
+  for _ in 0..estimates { @quote(id) }
   for number in 1..=dials {
-    _ = @meg.post("/repairs/{id}/parts", :json(`{"description":"dial"}`))
+    @remove_dial(id)
     if @consent(id, number, true) != 200 { panic("Ann couldn't consent") }
   }
 
   id
 }
 
-// Opens this many repairs with an estimate each, and returns false as soon as one is refused.
-pub fn Shop.add_large_repairs(self, count: Int) -> Bool {
+// Opens this many repairs with an estimate each, or stops at the first refusal and returns it.
+fn Shop.try_large_repairs(self, count: Int) -> NoRoom? {
   for _ in 0..count {
-    if not (@open("bo") is some(id) and @quote(id)) { return false }
+    @quote(@open("bo")) catch NoRoom(refusal) { return refusal }
   }
 
-  true
+  none
 }
 
-pub fn Shop.fill(self) {
-  if @add_large_repairs(20_000) { panic("the server never filled up") }
+// Returns the refusal that ended it.
+pub fn Shop.fill(self) -> NoRoom {
+  @try_large_repairs(20_000) else panic("the server never filled up")
 }
 
+// This goes on after a refusal.
 pub fn Shop.try_small_repairs(self, count: Int) {
-  for _ in 0..count { _ = @open("bo") }
+  for _ in 0..count {
+    _ = @open("bo") catch NoRoom(_) { continue }
+  }
 }
 
 pub fn Shop.consent(self, id: Str, number: Int, may_keep: Bool) -> Int {
-  body = json.object().put("shop_may_keep", may_keep).finish()
-  status_of(@ann, "PUT", "/repairs/{id}/parts/{number}/consent", :json(body))
+  status_of(@ann, "PUT", "/repairs/{id}/parts/{number}/consent", :json(bodies.consent(may_keep)))
 }
 
 pub fn Shop.keep(self, id: Str, number: Int) -> Int {
@@ -127,7 +140,7 @@ pub fn Shop.keep_while_filling(self, id: Str, dials: Int, step: Int) -> Int {
     }
 
     if keep == 200 { kept += 1 }
-    if not @add_large_repairs(step) { return kept }
+    if @try_large_repairs(step) is not none { return kept }
   }
 
   panic("the server never filled up")

@@ -1,13 +1,11 @@
 // Takes repairs from start to end through the built server, on real sockets and files, with the
 // largest request for each route.
 import exec
-import json { Json }
+import json
 import unix
 import web
+import ./bodies { Line, Opened }
 import ./built_server { sign_in, start }
-
-data Opened is Json { id: Text }
-data Line is Json { item: Text, kind: Text = "part", price_cents: Int }
 
 const top_price = 10_000_000_000
 
@@ -17,7 +15,12 @@ fn longest_label(number: Int) -> Text { "é".repeat(98) + number.zero_pad(4) }
 fn longest_note() -> Text { "é".repeat(500) }
 
 fn fill(ann: web.Client, meg: web.Client, id: Str, estimates: Int, entries: Int) {
-  lines = List.filled_by(100, at => Line { item: longest_label(at), price_cents: top_price })
+  lines = List.filled_by(100, at => Line {
+    item: longest_label(at),
+    kind: "part",
+    price_cents: top_price,
+  })
+
   estimate = json.object().put("lines", lines).put("note", longest_note()).finish()
   for number in 1..=estimates {
     _ = meg.post("/repairs/{id}/estimates", :json(estimate))
