@@ -1,4 +1,4 @@
 // Moves a credit between two of the largest repairs. Filling them takes a few minutes.
-import ../test/support/whole_repair
+import ../test/move_credit
 
-fn main() { whole_repair.run_move(estimates: 50, entries: 500) }
+fn main() { move_credit.run(estimates: 50, entries: 500) }

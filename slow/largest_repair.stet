@@ -1,4 +1,4 @@
 // Fills a repair to every limit, which takes about two minutes.
-import ../test/support/whole_repair
+import ../test/whole_repair
 
 fn main() { whole_repair.run(estimates: 50, entries: 500) }
