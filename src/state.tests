@@ -2,9 +2,9 @@
 // would notice if a rule were weakened or removed. Each names the rule that refuses it, so that
 // another can't cover for that one.
 import server/members
+import ./record/closing { Closing }
 import ./record/estimate { Line }
 import ./record/payment
-import ./record/repair { Closing }
 import ./record/samples {
   answered, by, charged, ended, gone, paid, quoted, repair_of, settled, with_part_out,
 }

@@ -1,7 +1,7 @@
 // Money that has changed hands, in either direction.
 import ./stamp { Stamp }
+import ./voiding { Voiding }
 import ./words { Note }
-import ./work { Voiding }
 
 pub type Amount = Int where 1 <= it <= 1_000_000_000_000
 

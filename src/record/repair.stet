@@ -1,29 +1,18 @@
 // The record of one watch's repair. Only the methods here can change it.
 import server/store
+import ./closing { Closing }
 import ./estimate { Answer, Cents, Decision, Estimate, Line, Lines }
+import ./handover { Handover }
 import ./part { Consent, Fate, Part, Settlement }
 import ./payment { Amount, Link, Method, Payment, PaymentLog }
 import ./refusal { Refusal }
 import ./stamp { Person, Stamp }
+import ./voiding { Voiding }
 import ./words { Explanation, Label, Note }
-import ./work { Voiding, Work, WorkLog }
+import ./work { Work, WorkLog }
 
 const max_estimates = 50
 const max_parts = 500
-
-// The same rules hold however a repair ends. An owner who can't be reached has consented to
-// nothing.
-pub type Outcome = completed | canceled | abandoned
-
-pub data Closing { outcome: Outcome, note: Note, recorded: Stamp }
-
-// The watch has left the shop. `balance_cents` is what was owed at that moment.
-pub data Handover {
-  collected_by: Label,
-  explanation: Explanation?,
-  balance_cents: Int,
-  recorded: Stamp,
-}
 
 pub type Repair {
   pub readonly owner: Person,

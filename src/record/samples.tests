@@ -1,6 +1,7 @@
 // Plain values for the tests that need no server.
+import ./closing { Closing }
 import ./estimate { Line }
-import ./repair { Closing, Repair }
+import ./repair { Repair }
 import ./stamp { Person, Stamp }
 import ./words
 import ./part

@@ -1,7 +1,8 @@
 // The work that was done, which makes up the bill.
 import ./estimate { Cents }
 import ./stamp { Stamp }
-import ./words { Explanation, Label, Note }
+import ./voiding { Voiding }
+import ./words { Label, Note }
 
 // A task that was done or a part that was fitted. One item may be charged in several entries.
 pub data Work {
@@ -11,9 +12,6 @@ pub data Work {
   recorded: Stamp,
   voided: Voiding? = none,
 }
-
-// Work that was entered by mistake, or is waived, comes off the bill but stays on the record.
-pub data Voiding { explanation: Explanation, recorded: Stamp }
 
 pub fn Work.billed(self) -> Cents {
   if @voided is none { @charge_cents } else { 0 }

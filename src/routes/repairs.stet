@@ -6,7 +6,8 @@ import server/private_rows { Private }
 import server/store
 import server/verbs { Verbs }
 import ../access
-import ../record/repair { Closing, Outcome, Repair, Status, Waiting }
+import ../record/closing { Closing, Outcome }
+import ../record/repair { Repair, Status, Waiting }
 import ../record/stamp { Person }
 import ../record/words { NewLabel, Note }
 import ../state { State, database }

@@ -1,11 +1,13 @@
 // What clients are sent. The shop and the owner see the same record.
 import format
 import json { Json }
+import ../record/closing { Outcome }
 import ../record/estimate { Line }
+import ../record/handover { Handover }
 import ../record/payment { Method }
-import ../record/repair { Handover, Outcome, Repair, Status, can_answer, covers }
+import ../record/repair { Repair, Status, can_answer, covers }
 import ../record/stamp { Stamp }
-import ../record/work { Voiding }
+import ../record/voiding { Voiding }
 
 pub data StampView is Json { by: Text, at: Moment }
 
