@@ -44,8 +44,7 @@ pub type Repair {
     }
   }
 
-  // There's no work without an accepted estimate, and the bill is within the latest one. These
-  // spell out their own sums, so that a slip in the code's can't hide in them too.
+  // There's no work without an accepted estimate, and the bill is within the latest one.
   claim if @agreed_at is none { @work.size == 0 }
   claim if @agreed_at is some(at) {
     every entry in @work {
@@ -54,18 +53,11 @@ pub type Repair {
   }
 
   claim if @agreed_at is some(at) {
-    @work.sum(entry => if entry.voided is none { entry.charge_cents } else { 0 })
-      <= @estimates[at].lines.sum(line => line.price_cents)
+    work.bill(@work) <= @estimates[at].lines.sum(line => line.price_cents)
   }
 
   claim if @agreed_at is some(at) {
-    every line in @estimates[at].lines {
-      @work.sum(entry => if entry.voided is none and entry.item == line.item {
-        entry.charge_cents
-      } else {
-        0
-      }) <= line.price_cents
-    }
+    every line in @estimates[at].lines { work.bill_for(@work, line.item) <= line.price_cents }
   }
 
   // The shop has kept no part without its owner's consent.
@@ -85,15 +77,7 @@ pub type Repair {
   }
 
   // What's been paid is never below zero.
-  claim @payments.sum(entry => {
-    if entry.voided is not none {
-      0
-    } else if entry.kind is :refund {
-      -entry.amount_cents
-    } else {
-      entry.amount_cents
-    }
-  }) >= 0
+  claim payment.net(@payments) >= 0
 
   // A watch has only left after closing, and with an explanation if money was owed.
   claim if @handover is some(handover) {
@@ -116,7 +100,7 @@ pub fn Repair.status(self) -> Status {
 }
 
 pub fn Repair.bill(self) -> Int {
-  claim result == @work.sum(entry => if entry.voided is none { entry.charge_cents } else { 0 })
+  claim result == work.bill(@work)
 
   @work.sum(entry => entry.billed())
 }
@@ -219,13 +203,8 @@ pub spec fn covers(lines: [Line], entries: [Work]) -> Bool {
   (every entry in entries {
     entry.voided is not none or lines.any(line => line.item == entry.item)
   })
-    and entries.sum(entry => if entry.voided is none { entry.charge_cents } else { 0 })
-      <= lines.sum(line => line.price_cents)
-    and every line in lines {
-      entries.sum(entry => {
-        if entry.voided is none and entry.item == line.item { entry.charge_cents } else { 0 }
-      }) <= line.price_cents
-    }
+    and work.bill(entries) <= lines.sum(line => line.price_cents)
+    and every line in lines { work.bill_for(entries, line.item) <= line.price_cents }
 }
 
 pub fn Repair.record_work(
@@ -265,14 +244,11 @@ pub fn Repair.record_work(
 spec fn allows(repair: Repair, item: Str, cents: Int) -> Bool {
   agreed_at = repair.agreed_at else return false
   lines = repair.estimates[agreed_at].lines
-  bill = repair.work.sum(entry => if entry.voided is none { entry.charge_cents } else { 0 })
-  for_item = repair.work.sum(entry => {
-    if entry.voided is none and entry.item == item { entry.charge_cents } else { 0 }
-  })
-
-  bill + cents <= lines.sum(line => line.price_cents)
+  work.bill(repair.work) + cents <= lines.sum(line => line.price_cents)
     and lines.any(line => line.item == item)
-    and lines.all(line => line.item != item or for_item + cents <= line.price_cents)
+    and lines.all(
+      line => line.item != item or work.bill_for(repair.work, item) + cents <= line.price_cents
+    )
 }
 
 pub fn Repair.void_work(
@@ -434,7 +410,7 @@ fn Repair.payment_limit(self) -> Int {
 
 spec fn most_to_pay(repair: Repair) -> Int {
   if repair.closed is not none {
-    repair.work.sum(entry => if entry.voided is none { entry.charge_cents } else { 0 })
+    work.bill(repair.work)
   } else if repair.agreed_at is some(at) {
     repair.estimates[at].lines.sum(line => line.price_cents)
   } else {
@@ -601,7 +577,4 @@ pub fn Repair.hand_over(
   @handover = Handover { collected_by, explanation, balance_cents, recorded }
 }
 
-spec fn owed(repair: Repair) -> Int {
-  repair.work.sum(entry => if entry.voided is none { entry.charge_cents } else { 0 })
-    - payment.net(repair.payments)
-}
+spec fn owed(repair: Repair) -> Int { work.bill(repair.work) - payment.net(repair.payments) }

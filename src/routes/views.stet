@@ -8,6 +8,7 @@ import ../record/payment { Method }
 import ../record/repair { Repair, Status, can_answer, covers }
 import ../record/stamp { Stamp }
 import ../record/voiding { Voiding }
+import ../record/work
 
 pub data StampView is Json { by: Text, at: Moment }
 
@@ -35,8 +36,7 @@ pub data ClosingView is Json { outcome: Outcome, note: Text, recorded: StampView
 
 pub fn summary(id: Str, repair: Repair) -> Summary {
   // The bill that's shown is the one that the repair's claims limit.
-  claim result.bill_cents
-    == repair.work.sum(entry => if entry.voided is none { entry.charge_cents } else { 0 })
+  claim result.bill_cents == work.bill(repair.work)
   claim result.paid_cents == payment.net(repair.payments)
     and result.balance_cents == result.bill_cents - result.paid_cents
   claim result.id == id and result.customer == repair.owner.name and result.watch == repair.watch
