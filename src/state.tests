@@ -5,6 +5,7 @@ import server/members
 import ./record/closing { Closing }
 import ./record/estimate { Line }
 import ./record/payment
+import ./record/repair { Move }
 import ./record/samples {
   answered, by, charged, ended, gone, paid, quoted, repair_of, settled, with_part_out,
 }
@@ -250,7 +251,7 @@ test "no change refunds one owner and pays for another" {
 
 test "no change voids one entry of a move, unless it voids the other in the same words" {
   var from = ended(paid(charged(5), 7)), to = answered(:accepted)
-  _ = from.move_credit(edit to, "1", "2", "", "", by("walt"))
+  _ = from.move_credit(edit to, Move { from_id: "1", to_id: "2" }, by("walt"))
   var before = State {}
   before.repairs.put("1", Private("ann", from))
   before.repairs.put("2", Private("ann", to))

@@ -26,7 +26,7 @@ fn in_credit() -> Repair { ended(paid(charged(10), 40)) }
 
 // Returns what's been paid on each repair after the move.
 fn paid_after_move(take from: Repair, take to: Repair) -> (Int, Int) {
-  _ = from.move_credit(edit to, "1", "2", "", "", by("walt"))
+  _ = from.move_credit(edit to, Move { from_id: "1", to_id: "2" }, by("walt"))
   (from.paid(), to.paid())
 }
 

@@ -8,9 +8,8 @@ import server/verbs { Verbs }
 import ../access
 import ../record/history
 import ../record/payment { Amount, Kind }
-import ../record/repair
+import ../record/repair { Move }
 import ../record/stamp { Stamp }
-import ../record/words { Note }
 import ../state { State, database }
 import ./changes
 
@@ -57,17 +56,8 @@ fn move_between(edit state: State, tx: Tx, from_id: Str, to_id: Str) -> Amount {
     fail error.with_field(error.bad_request("must be another repair"), "to")
   }
 
-  refund_note: Note = "Moved to repair {to_id}"
-  payment_note: Note = "Moved from repair {from_id}"
-  stamp = access.stamp_of(tx)
-  amount_cents = from.move_credit(
-    edit to,
-    from_id,
-    to_id,
-    refund_note,
-    payment_note,
-    stamp,
-  ) catch refusal {
+  move = Move { from_id, to_id }
+  amount_cents = from.move_credit(edit to, move, access.stamp_of(tx)) catch refusal {
     fail changes.error_for(refusal)
   }
 

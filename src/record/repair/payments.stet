@@ -45,13 +45,18 @@ pub fn Repair.record_payment(
 
   claim self == Repair { ..old self, payments: @payments }
 
+  @add_payment(Payment { kind, amount_cents, method, note, recorded })
+}
+
+// Every payment and refund goes through this, whether it's typed or half of a move.
+fn Repair.add_payment(edit self, take entry: Payment) {
   if @payments.size >= payment.max_entries { fail Refusal.record_full }
-  match kind {
-    :payment => if @paid() + amount_cents > @payment_limit() { fail Refusal.overpayment }
-    :refund => if amount_cents > @paid() { fail Refusal.over_refund }
+  match entry.kind {
+    :payment => if @paid() + entry.amount_cents > @payment_limit() { fail Refusal.overpayment }
+    :refund => if entry.amount_cents > @paid() { fail Refusal.over_refund }
   }
 
-  @payments.push(Payment { kind, amount_cents, method, note, recorded })
+  @payments.push(entry)
 }
 
 fn Repair.payment_limit(self) -> Int {
