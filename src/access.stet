@@ -66,3 +66,10 @@ pub fn stamp_of(tx: Tx) -> Stamp {
   member = tx.members.get(tx.user_id) else panic("only members change a repair")
   Stamp { by: Person { id: tx.user_id, name: member.name }, at: tx.now }
 }
+
+// What a change to a repair is told about whoever is making it.
+pub data Signer { stamp: Stamp, is_manager: Bool }
+
+pub fn signer_of(tx: Tx) -> Signer {
+  Signer { stamp: stamp_of(tx), is_manager: tx.role >= roles.manager }
+}

@@ -3,9 +3,9 @@
 import error
 import server/http { Response, SignedIn }
 import server/saved_state { Tx }
+import ./access { Signer }
 import ./record/refusal { Refusal }
 import ./record/repair { Repair }
-import ./record/stamp { Stamp }
 import ./roles
 import ./routes/changes
 import ./routes/repairs
@@ -42,7 +42,7 @@ pub fn other_repair_changes_no_write(
   tx: Tx,
   asked_id: Str,
   other_id: Str,
-  change: pure fn(edit Repair, Stamp) -> Response fails Refusal,
+  change: pure fn(edit Repair, Signer) -> Response fails Refusal,
 ) -> ProofOnly<Bool> fails nothing {
   claim result
 

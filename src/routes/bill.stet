@@ -5,8 +5,6 @@ import server/verbs { Verbs }
 import ../record/estimate { Cents }
 import ../record/repair { Repair }
 import ../record/words { Label, Note }
-import ../roles
-import ../state { database }
 import ./changes { Number, Reason, change_repair }
 import ./views
 
@@ -22,8 +20,8 @@ fn record_work(caller: Staff<Text>, request: Request, id: Str, new: NewWork) -> 
     item == new.item and charge_cents == new.charge_cents and note == new.note
   }
 
-  change_repair(caller, request, id, (repair, stamp) => {
-    repair.record_work(new.item, new.charge_cents, new.note, stamp)
+  change_repair(caller, request, id, (repair, signer) => {
+    repair.record_work(new.item, new.charge_cents, new.note, signer.stamp)
     Created(views.of_work(repair, repair.work.size - 1)).respond()
   })
 }
@@ -39,11 +37,8 @@ fn void_work(
     at == number - 1 and explanation == reason.explanation
   }
 
-  database.write(request, caller, (state, tx) => {
-    is_by_manager = tx.role >= roles.manager
-    changes.apply(edit state, tx, id, (repair, stamp) => {
-      repair.void_work(number - 1, reason.explanation, is_by_manager, stamp)
-      http.json_of(200, views.of_work(repair, number - 1))
-    })
+  change_repair(caller, request, id, (repair, signer) => {
+    repair.void_work(number - 1, reason.explanation, signer.is_manager, signer.stamp)
+    http.json_of(200, views.of_work(repair, number - 1))
   })
 }

@@ -4,10 +4,9 @@ import json { Json }
 import server/http { Request, Response }
 import server/private_rows { Private }
 import server/saved_state { Tx }
-import ../access
+import ../access { Signer }
 import ../record/refusal { Refusal }
 import ../record/repair { Repair }
-import ../record/stamp { Stamp }
 import ../record/words { NewExplanation }
 import ../roles
 import ../state { State, database }
@@ -28,15 +27,21 @@ pub fn check_no_fields(body: http.Body, fields: http.Later<NoFields>) {
   if not body.bytes.is_empty() { _ = fields.read() }
 }
 
-// Finds the repair, runs `change` on it with the caller's stamp, and saves it. That's one
-// transaction, so whatever `change` checks is still true when it's saved.
+// Finds the repair, runs `change` on it, and saves it. That's one transaction, so whatever `change`
+// checks is still true when it's saved.
+//
+// If there's an `obstacle`, the request gets that without the repair being read. A retry of a
+// change that was saved still gets its first reply.
 pub inline fn change_repair(
   caller: any saved_state.Author,
   request: Request,
   id: Str,
-  change: pure fn(edit Repair, Stamp) -> Response fails Refusal,
+  obstacle: error.Error? = none,
+  change: pure fn(edit Repair, Signer) -> Response fails Refusal,
 ) -> Response {
   database.write(request, caller, (state, tx) => {
+    if obstacle is some(refusal) { fail refusal }
+
     // A nearly full store still takes staff's small changes. If it didn't take an owner's too, the
     // shop could keep a part while they were unable to withdraw their consent.
     if tx.role < roles.watchmaker { tx.allow_when_full() }
@@ -49,10 +54,10 @@ pub inline fn apply(
   edit state: State,
   tx: Tx,
   id: Str,
-  change: pure fn(edit Repair, Stamp) -> Response fails Refusal,
+  change: pure fn(edit Repair, Signer) -> Response fails Refusal,
 ) -> Response {
   var repair = access.find_repair(state, access.writer_for(tx), id)
-  response = change(edit repair, access.stamp_of(tx)) catch refusal { fail error_for(refusal) }
+  response = change(edit repair, access.signer_of(tx)) catch refusal { fail error_for(refusal) }
 
   state.repairs.put(id, Private(repair.owner.id, repair))
   response

@@ -26,8 +26,8 @@ data NewEstimate is Json { lines: NewLines, note: Note = "" }
 fn write(caller: Staff<Text>, request: Request, id: Str, new: NewEstimate) -> Response {
   claim before Repair.write_estimate(_, lines, note, _) { lines == new.lines and note == new.note }
 
-  change_repair(caller, request, id, (repair, stamp) => {
-    repair.write_estimate(new.lines, new.note, stamp)
+  change_repair(caller, request, id, (repair, signer) => {
+    repair.write_estimate(new.lines, new.note, signer.stamp)
     Created(views.of_estimate(repair, repair.estimates.size - 1)).respond()
   })
 }
@@ -67,8 +67,8 @@ fn answer(
   at: Int,
   decision: Decision,
 ) -> Response {
-  change_repair(caller, request, id, (repair, stamp) => {
-    repair.answer(at, decision, stamp)
+  change_repair(caller, request, id, (repair, signer) => {
+    repair.answer(at, decision, signer.stamp)
     http.json_of(200, views.of_estimate(repair, at))
   })
 }

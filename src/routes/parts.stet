@@ -9,7 +9,6 @@ import ../record/part { Fate }
 import ../record/refusal { Refusal }
 import ../record/repair { Repair }
 import ../record/words { NewLabel }
-import ../state { database }
 import ./changes { NoFields, Number, Reason, change_repair, check_no_fields }
 import ./views
 
@@ -26,8 +25,8 @@ data NewPart is Json { description: NewLabel }
 fn record_removal(caller: Staff<Text>, request: Request, id: Str, new: NewPart) -> Response {
   claim before Repair.record_removal(_, description, _) { description == new.description }
 
-  change_repair(caller, request, id, (repair, stamp) => {
-    repair.record_removal(new.description, stamp)
+  change_repair(caller, request, id, (repair, signer) => {
+    repair.record_removal(new.description, signer.stamp)
     Created(views.of_part(repair, repair.parts.size - 1)).respond()
   })
 }
@@ -72,22 +71,15 @@ fn keep_part(
   claim before Repair.settle_part(_, _, _, _) { headroom.lets_owner_withdraw returned true }
 
   check_no_fields(body, fields)
-  has_headroom = headroom.lets_owner_withdraw()
-  database.write(request, caller, (state, tx) => {
-    // This is inside the write, so that a retry of a keep that was saved gets its first reply, and
-    // before the repair is read, since there may be no room for that.
-    if not has_headroom { fail headroom.refusal() }
-
-    changes.apply(edit state, tx, id, (repair, stamp) => {
-      repair.settle_part(number - 1, :kept, stamp)
-      http.json_of(200, views.of_part(repair, number - 1))
-    })
-  })
+  settle(caller, request, id, number - 1, :kept)
 }
 
 fn settle(caller: Staff<Text>, request: Request, id: Str, at: Int, fate: Fate) -> Response {
-  change_repair(caller, request, id, (repair, stamp) => {
-    repair.settle_part(at, fate, stamp)
+  // This can't wait until the repair has been read, since there may be no room for that.
+  is_short = fate is :kept and not headroom.lets_owner_withdraw()
+  obstacle = if is_short { some(headroom.refusal()) } else { none }
+  change_repair(caller, request, id, obstacle, (repair, signer) => {
+    repair.settle_part(at, fate, signer.stamp)
     http.json_of(200, views.of_part(repair, at))
   })
 }
@@ -113,13 +105,13 @@ fn set_consent(
   by = rules.caller(caller)
   author = if new.shop_may_keep { by } else { by.ignore_idempotency_key() }
   is_within_rate = rate.spend(consent_rate, caller.id, 1)
-  change_repair(author, request, id, (repair, stamp) => {
+  change_repair(author, request, id, (repair, signer) => {
     // A withdrawal can't wait, and there's at most one for each yes.
     is_withdrawal =
       not new.shop_may_keep and repair.parts.get(number - 1)?.consent?.shop_may_keep == true
     if not is_within_rate and not is_withdrawal { fail Refusal.too_often }
 
-    repair.set_consent(number - 1, new.shop_may_keep, stamp)
+    repair.set_consent(number - 1, new.shop_may_keep, signer.stamp)
     http.json_of(200, views.of_part(repair, number - 1))
   })
 }

@@ -28,8 +28,8 @@ fn record_payment(caller: Staff<Text>, request: Request, id: Str, new: NewPaymen
       and note == new.note
   }
 
-  change_repair(caller, request, id, (repair, stamp) => {
-    repair.record_payment(new.kind, new.amount_cents, new.method, new.note, stamp)
+  change_repair(caller, request, id, (repair, signer) => {
+    repair.record_payment(new.kind, new.amount_cents, new.method, new.note, signer.stamp)
     Created(views.of_payment(repair, repair.payments.size - 1)).respond()
   })
 }

@@ -107,8 +107,8 @@ fn close(caller: Staff<Text>, request: Request, id: Str, new: NewClosing) -> Res
     closing.outcome == new.outcome and closing.note == new.note
   }
 
-  change_repair(caller, request, id, (repair, stamp) => {
-    repair.close(Closing { outcome: new.outcome, note: new.note, recorded: stamp })
+  change_repair(caller, request, id, (repair, signer) => {
+    repair.close(Closing { outcome: new.outcome, note: new.note, recorded: signer.stamp })
     http.json_of(200, views.summary(id, repair))
   })
 }
