@@ -1,4 +1,6 @@
-// The one path by which a route changes a single repair.
+// The one path by which a route changes a repair. Most routes only call `change_repair`. One that
+// changes two repairs calls `transact`, and inside that `apply` for each in turn, or
+// `apply_to_both` if it needs them at once.
 import error
 import json { Json }
 import server/http { Request, Response }
@@ -39,30 +41,66 @@ pub inline fn change_repair(
   obstacle: error.Error? = none,
   change: pure fn(edit Repair, Signer) -> Response fails Refusal,
 ) -> Response {
-  database.write(request, caller, (state, tx) => {
+  transact(caller, request, (state, tx) => {
     if obstacle is some(refusal) { fail refusal }
-
-    // A nearly full store still takes staff's small changes. If it didn't take an owner's too, the
-    // shop could keep a part while they were unable to withdraw their consent.
-    if tx.role < roles.watchmaker { tx.allow_when_full() }
     apply(edit state, tx, id, change)
   })
 }
 
+// Saves all that `changes` does, or none of it if that fails.
+pub inline fn transact(
+  caller: any saved_state.Author,
+  request: Request,
+  changes: pure fn(edit State, Tx) -> Response fails error.Error,
+) -> Response {
+  database.write(request, caller, (state, tx) => {
+    // A nearly full store still takes staff's small changes. If it didn't take an owner's too, the
+    // shop could keep a part while they were unable to withdraw their consent.
+    if tx.role < roles.watchmaker { tx.allow_when_full() }
+    changes(edit state, tx)
+  })
+}
+
 // privacy.stet's proof covers this and not `change_repair`, so put whatever shapes a reply here.
-pub inline fn apply(
+pub inline fn apply<T: Owned>(
   edit state: State,
   tx: Tx,
   id: Str,
-  change: pure fn(edit Repair, Signer) -> Response fails Refusal,
-) -> Response {
+  change: pure fn(edit Repair, Signer) -> T fails Refusal,
+) -> T {
   var repair = access.find_repair(state, access.writer_for(tx), id)
-  response = change(edit repair, access.signer_of(tx)) catch refusal { fail error_for(refusal) }
+  reply = change(edit repair, access.signer_of(tx)) catch refusal { fail error_for(refusal) }
 
-  state.repairs.put(id, Private(repair.owner.id, repair))
-  response
+  put(edit state, id, repair)
+  reply
 }
 
-pub fn error_for(refusal: Refusal) -> error.Error {
+// Does the same for two repairs, the second of which the request names in its field `to`. One that
+// doesn't exist gets 404, and then the same one twice gets 400.
+pub inline fn apply_to_both<T: Owned>(
+  edit state: State,
+  tx: Tx,
+  from_id: Str,
+  to_id: Str,
+  change: pure fn(edit Repair, edit Repair, Signer) -> T fails Refusal,
+) -> T {
+  var from = access.find_repair(state, access.writer_for(tx), from_id)
+  var to = access.find_repair(state, access.writer_for(tx), to_id)
+  if to_id == from_id {
+    fail error.with_field(error.bad_request("must be another repair"), "to")
+  }
+
+  reply = change(edit from, edit to, access.signer_of(tx)) catch refusal { fail error_for(refusal) }
+
+  put(edit state, from_id, from)
+  put(edit state, to_id, to)
+  reply
+}
+
+inline fn put(edit state: State, id: Str, take repair: Repair) {
+  state.repairs.put(id, Private(repair.owner.id, repair))
+}
+
+fn error_for(refusal: Refusal) -> error.Error {
   error.new(refusal.status, "{refusal.message}", code: "{refusal.code()}")
 }

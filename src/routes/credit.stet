@@ -1,8 +1,7 @@
 // The route that puts one repair's credit towards another.
-import error
 import json { Json }
 import server/http { Created, Reply, Request, Response, Staff }
-import server/private_rows { Private }
+import server/private_rows
 import server/saved_state { Tx }
 import server/verbs { Verbs }
 import ../access
@@ -10,7 +9,7 @@ import ../record/history
 import ../record/payment { Amount, Kind }
 import ../record/repair { Move }
 import ../record/stamp { Stamp }
-import ../state { State, database }
+import ../state { State }
 import ./changes
 
 pub fn add_routes(edit router: http.Router<Text>) {
@@ -26,7 +25,7 @@ fn move_credit(
   id: Str,
   destination: Destination,
 ) -> Response {
-  database.write(request, caller, (state, tx) => {
+  changes.transact(caller, request, (state, tx) => {
     Created(Moved { amount_cents: move_between(edit state, tx, id, destination.to) }).respond()
   })
 }
@@ -49,21 +48,9 @@ fn move_between(edit state: State, tx: Tx, from_id: Str, to_id: Str) -> Amount {
       or identical(state.repairs.row(id), (old state).repairs.row(id))
   }
 
-  viewer = access.writer_for(tx)
-  var from = access.find_repair(state, viewer, from_id)
-  var to = access.find_repair(state, viewer, to_id)
-  if to_id == from_id {
-    fail error.with_field(error.bad_request("must be another repair"), "to")
-  }
-
-  move = Move { from_id, to_id }
-  amount_cents = from.move_credit(edit to, move, access.stamp_of(tx)) catch refusal {
-    fail changes.error_for(refusal)
-  }
-
-  state.repairs.put(from_id, Private(from.owner.id, from))
-  state.repairs.put(to_id, Private(to.owner.id, to))
-  amount_cents
+  changes.apply_to_both(edit state, tx, from_id, to_id, (from, to, signer) => {
+    from.move_credit(edit to, Move { from_id, to_id }, signer.stamp)
+  })
 }
 
 // The stored repair has gained this entry, within the limit on payments, and nothing else.

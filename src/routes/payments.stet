@@ -1,7 +1,7 @@
 // The routes for the money that has changed hands for a repair.
 import json { Json }
 import server/http { Created, Reply, Request, Response, Staff }
-import server/private_rows { Private }
+import server/private_rows
 import server/saved_state { Tx }
 import server/verbs { Verbs }
 import ../access
@@ -9,7 +9,7 @@ import ../record/payment { Amount, Kind, Link, Method }
 import ../record/repair { Repair, voids_entry }
 import ../record/stamp { Stamp }
 import ../record/words { Explanation, Note }
-import ../state { State, database }
+import ../state { State }
 import ./changes { Number, Reason, change_repair }
 import ./views
 
@@ -45,7 +45,7 @@ fn void_payment(
     repair_id == id and at == number - 1 and explanation == reason.explanation
   }
 
-  database.write(request, caller, (state, tx) => {
+  changes.transact(caller, request, (state, tx) => {
     http.json_of(200, void_entry(edit state, tx, id, number - 1, reason.explanation))
   })
 }
@@ -78,25 +78,22 @@ fn void_entry(
     }
   }
 
-  (viewer, stamp) = (access.writer_for(tx), access.stamp_of(tx))
-  var repair = access.find_repair(state, viewer, id)
-  repair.void_payment(at, explanation, stamp) catch refusal { fail changes.error_for(refusal) }
-  if repair.payments[at].other_half is some(link) {
-    var other = access.find_repair(state, viewer, link.repair_id)
-    way_back = other.payments.get(link.at)?.other_half
-    if link.repair_id == id or way_back != (Link { repair_id: id, at }) {
-      panic("a move's entries are on two repairs, and name each other")
-    }
+  (view, linked) = changes.apply(edit state, tx, id, (repair, signer) => {
+    repair.void_payment(at, explanation, signer.stamp)
+    (views.of_payment(repair, at), copy repair.payments[at].other_half)
+  })
 
-    other.void_payment(link.at, explanation, stamp) catch refusal {
-      fail changes.error_for(refusal)
-    }
+  if linked is some(link) {
+    changes.apply(edit state, tx, link.repair_id, (other, signer) => {
+      way_back = other.payments.get(link.at)?.other_half
+      if link.repair_id == id or way_back != (Link { repair_id: id, at }) {
+        panic("a move's entries are on two repairs, and name each other")
+      }
 
-    state.repairs.put(link.repair_id, Private(other.owner.id, other))
+      other.void_payment(link.at, explanation, signer.stamp)
+    })
   }
 
-  view = views.of_payment(repair, at)
-  state.repairs.put(id, Private(repair.owner.id, repair))
   view
 }
 
