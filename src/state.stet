@@ -37,112 +37,147 @@ pub const database = saved_state.Database<State>.new()
 pub State is saved_state.Stored {
   keeps_members = true
 
+  // `stet prove` shows that no route can break a rule that has a `proved require`. Every rule is
+  // also checked as each change is saved.
   fn rules(before: State, after: State, edit tx: Tx) {
-    State { repairs } = after  // A new table won't compile until it's listed here.
+    State { repairs: _ } = after  // A new table won't compile until it's listed here.
 
-    stays_with_owner = repairs.all_changes(before.repairs, (_, was, now) => {
+    opening_rules(before, after, edit tx)
+    history_rules(before, after, edit tx)
+    author_rules(before, after, edit tx)
+    money_rules(before, after, edit tx)
+    staff_rules(before, after, edit tx)
+  }
+}
+
+// How a repair comes to be stored, and whose it stays.
+fn opening_rules(before: State, after: State, edit tx: Tx) {
+  stays_with_owner = tx.keeps_rule(
+    "a repair is never removed, or given to someone else",
+    after.repairs.all_changes(before.repairs, (_, was, now) => {
       was is none or was?.owner == now?.owner
-    })
+    }),
+  )
+  proved require stays_with_owner
 
-    kept_owner =
-      tx.keeps_rule("a repair is never removed, or given to someone else", stays_with_owner)
-    proved require kept_owner
-
-    opened_by_shop = repairs.all_changes(before.repairs, (_, was, _) => {
+  opened_by_shop = tx.keeps_rule(
+    "only a watchmaker opens a repair",
+    after.repairs.all_changes(before.repairs, (_, was, _) => {
       was is not none or tx.role >= roles.watchmaker
-    })
+    }),
+  )
+  proved require opened_by_shop
 
-    kept_opening = tx.keeps_rule("only a watchmaker opens a repair", opened_by_shop)
-    proved require kept_opening
-
-    // The rules below are about edits, so without this a repair could arrive already agreed to.
-    starts_blank = all_added(before, after, (owner, added) => {
+  // Most rules are about edits, so without this a repair could arrive already agreed to.
+  starts_blank = tx.keeps_rule(
+    "a repair starts blank, under its owner's id",
+    all_added(before, after, (owner, added) => {
       added.owner.id == owner
         and added.estimates.is_empty()
         and added.parts.is_empty()
         and added.closed is none
         and added.payments.is_empty()
-    })
+    }),
+  )
+  proved require starts_blank
+}
 
-    kept_blank = tx.keeps_rule("a repair starts blank, under its owner's id", starts_blank)
-    proved require kept_blank
+// What can no longer change, once it's on the record or the repair is closed.
+fn history_rules(before: State, after: State, edit tx: Tx) {
+  rewrites_nothing = tx.keeps_rule(
+    "the record is never rewritten",
+    all_edits(before, after, (was, now) => history.rewrites_nothing(was, now)),
+  )
+  proved require rewrites_nothing
 
-    only_grows = all_edits(before, after, (was, now) => history.is_kept(was, now))
-    kept_history = tx.keeps_rule("the record is never rewritten", only_grows)
-    proved require kept_history
+  respects_closing = tx.keeps_rule(
+    "a closed repair only takes money, its handover and a manager's lowering of its bill",
+    all_edits(before, after, (was, now) => {
+      history.respects_closing(was, now, tx.role >= roles.manager)
+    }),
+  )
+  proved require respects_closing
+}
 
-    owner_decides = all_edits(before, after, (was, now) => {
+// Who may make each kind of entry, and in whose name.
+fn author_rules(before: State, after: State, edit tx: Tx) {
+  owner_decides = tx.keeps_rule(
+    "nobody decides for the owner",
+    all_edits(before, after, (was, now) => {
       tx.user_id == was.owner.id or history.has_same_decisions(was, now)
-    })
+    }),
+  )
+  proved require owner_decides
 
-    kept_consent = tx.keeps_rule("nobody decides for the owner", owner_decides)
-    proved require kept_consent
-
-    shop_records = all_edits(before, after, (was, now) => {
+  shop_records = tx.keeps_rule(
+    "only a watchmaker records the shop's side",
+    all_edits(before, after, (was, now) => {
       tx.role >= roles.watchmaker or history.has_same_entries(was, now)
-    })
+    }),
+  )
+  proved require shop_records
 
-    kept_shop_side = tx.keeps_rule("only a watchmaker records the shop's side", shop_records)
-    proved require kept_shop_side
+  // This doesn't call `access.stamp_of`, so that one slip can't be in both.
+  name = tx.members.get(tx.user_id)?.name else ""
+  stamp = Stamp { by: Person { id: tx.user_id, name }, at: tx.now }
+  is_stamped = tx.keeps_rule(
+    "each entry says who made it, and when",
+    all_added(before, after, (_, added) => added.opened == stamp)
+      and all_edits(before, after, (was, now) => history.is_stamped(was, now, stamp)),
+  )
+  proved require is_stamped
+}
 
-    bill_stands = all_edits(before, after, (was, now) => {
-      history.respects_final_bill(was, now, tx.role >= roles.manager)
-    })
+// Payments, moves, and what's owed when a watch leaves.
+fn money_rules(before: State, after: State, edit tx: Tx) {
+  takes_no_overpayment = tx.keeps_rule(
+    "no payment goes past the estimate or the final bill",
+    all_edits(before, after, (was, now) => history.takes_no_overpayment(was, now)),
+  )
+  proved require takes_no_overpayment
 
-    kept_bill =
-      tx.keeps_rule("a closed bill never rises, and only a manager lowers it", bill_stands)
-    proved require kept_bill
-
-    within_limit = all_edits(before, after, (was, now) => history.takes_no_overpayment(was, now))
-    kept_limit = tx.keeps_rule("no payment goes past the estimate or the final bill", within_limit)
-    proved require kept_limit
-
-    credit_stays = all_edits(before, after, (from_was, from) => {
+  credit_stays_with_owner = tx.keeps_rule(
+    "no credit is moved to someone else's repair",
+    all_edits(before, after, (from_was, from) => {
       all_edits(before, after, (to_was, to) => {
         from.owner.id == to.owner.id
           or not (history.adds_money(from_was, from, :refund)
             and history.adds_money(to_was, to, :payment))
       })
-    })
+    }),
+  )
+  proved require credit_stays_with_owner
 
-    kept_credit = tx.keeps_rule("no credit is moved to someone else's repair", credit_stays)
-    proved require kept_credit
+  // This is only checked here, since a proof that follows the link times out for other routes.
+  // `payments.void_entry` proves it, and nothing else voids money.
+  tx.guard_rule("a move's two entries are voided together", all_edits(before, after, (was, now) => {
+    every at, entry in now.payments {
+      entry.voided == was.payments.get(at)?.voided or is_voided_like_other_half(after, entry)
+    }
+  }))
 
-    // This is only checked here, since a proof that follows the link times out for other routes.
-    // `payments.void_entry` proves it, and nothing else voids money.
-    undoes_whole = all_edits(before, after, (was, now) => {
-      every at, entry in now.payments {
-        entry.voided == was.payments.get(at)?.voided or is_voided_like_other_half(after, entry)
-      }
-    })
-
-    tx.guard_rule("a move's two entries are voided together", undoes_whole)
-
-    leaves_paid_for = all_edits(before, after, (was, now) => {
+  hands_over_fairly = tx.keeps_rule(
+    "only a manager lets a watch go with money owing",
+    all_edits(before, after, (was, now) => {
       history.hands_over_fairly(was, now, tx.role >= roles.manager)
-    })
+    }),
+  )
+  proved require hands_over_fairly
+}
 
-    kept_watch = tx.keeps_rule("only a manager lets a watch go with money owing", leaves_paid_for)
-    proved require kept_watch
+// These are only checked, since a proof doesn't know that a change begins with no roles set. The
+// role that the settings give a new manager isn't among them.
+fn staff_rules(before: State, after: State, edit tx: Tx) {
+  tx.guard_rule(
+    "no request makes anyone a manager",
+    tx.members.new_roles().all(new => new.role < roles.manager),
+  )
 
-    // This doesn't call `access.stamp_of`, so that one slip can't be in both.
-    name = tx.members.get(tx.user_id)?.name else ""
-    stamp = Stamp { by: Person { id: tx.user_id, name }, at: tx.now }
-    is_stamped = all_added(before, after, (_, added) => added.opened == stamp)
-      and all_edits(before, after, (was, now) => history.is_stamped(was, now, stamp))
-
-    kept_stamps = tx.keeps_rule("each entry says who made it, and when", is_stamped)
-    proved require kept_stamps
-
-    // These two are only checked, since a proof doesn't know that a change begins with no roles
-    // set. The role that the settings give a new manager isn't among them.
-    makes_no_manager = tx.members.new_roles().all(new => new.role < roles.manager)
-    tx.guard_rule("no request makes anyone a manager", makes_no_manager)
-
-    leaves_repairs =
-      tx.members.new_roles().is_empty() or repairs.all_changes(before.repairs, (_, _, _) => false)
-    tx.guard_rule("a change of staff changes no repair", leaves_repairs)
-  }
+  tx.guard_rule(
+    "a change of staff changes no repair",
+    tx.members.new_roles().is_empty()
+      or after.repairs.all_changes(before.repairs, (_, _, _) => false),
+  )
 }
 
 // This is true of any entry that isn't half of a move.

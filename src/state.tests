@@ -15,9 +15,12 @@ const stays_put = "a repair is never removed, or given to someone else"
 const shop_opens = "only a watchmaker opens a repair"
 const opens_blank = "a repair starts blank, under its owner's id"
 const never_rewritten = "the record is never rewritten"
+
+const stays_closed =
+  "a closed repair only takes money, its handover and a manager's lowering of its bill"
+
 const owner_only = "nobody decides for the owner"
 const shop_only = "only a watchmaker records the shop's side"
-const final_bill = "a closed bill never rises, and only a manager lowers it"
 const no_overpayment = "no payment goes past the estimate or the final bill"
 const own_credit = "no credit is moved to someone else's repair"
 const voided_together = "a move's two entries are voided together"
@@ -159,7 +162,7 @@ test "only a watchmaker closes a repair, and then its estimates don't change" {
   expect verdict("walt", repair_of("ann"), closed) == allowed
   expect verdict("ann", repair_of("ann"), closed) == shop_only
   expect verdict("walt", closed, repair_of("ann")) == never_rewritten
-  expect verdict("walt", closed, closed_with_quote) == never_rewritten
+  expect verdict("walt", closed, closed_with_quote) == stays_closed
 }
 
 test "only a watchmaker records money, even after closing, and it's never rewritten" {
@@ -197,19 +200,19 @@ test "a payment doesn't let anything else onto a closed repair" {
   more = paid(more, 1)
   more.close(ending)
   expect verdict("walt", ended(charged(5)), more)
-    == if extra == "voiding" { final_bill } else { never_rewritten }
+    == if extra == "ending" { never_rewritten } else { stays_closed }
 }
 
 test "only a manager voids a charge on a closed repair, and not even they add or restore one" {
   (user, closed) = (each("meg", "walt"), ended(charged(5)))
   var voided = copy closed, recharged = charged(5)
   voided.void_work(0, "Not done.", true, by(user))
-  expect verdict(user, closed, voided) == if user == "meg" { allowed } else { final_bill }
+  expect verdict(user, closed, voided) == if user == "meg" { allowed } else { stays_closed }
   expect verdict(user, voided, closed) == never_rewritten
 
   recharged.void_work(0, "Not done.", true, by(user))
   recharged.record_work("clean", 1, "", by(user))
-  expect verdict(user, closed, ended(recharged)) == never_rewritten
+  expect verdict(user, closed, ended(recharged)) == stays_closed
 }
 
 test "no payment goes past the accepted estimate, or the bill once it's closed" {

@@ -6,42 +6,19 @@ import ./stamp { Stamp }
 import ./work { Work }
 
 // Returns whether everything that was on the record still is.
-pub fn is_kept(was: Repair, now: Repair) -> Bool {
+pub fn rewrites_nothing(was: Repair, now: Repair) -> Bool {
   now.owner == was.owner
     and now.watch == was.watch
     and now.opened == was.opened
-    and keeps_estimates(was, now)
-    and keeps_work(was, now)
-    and keeps_parts(was, now)
-    and keeps_payments(was, now)
+    and preserves_estimates(was, now)
+    and preserves_work(was, now)
+    and preserves_parts(was, now)
+    and preserves_payments(was, now)
+    and (was.closed is none or now.closed == was.closed)
     and (was.handover is none or now.handover == was.handover)
-    and (was.closed is none or stays_as_closed(was, now))
 }
 
-// Only money, the handover and the voiding of a charge are recorded on a closed repair.
-fn stays_as_closed(was: Repair, now: Repair) -> Bool {
-  // A new field won't compile until it's listed here.
-  Repair {
-    owner: _,
-    watch: _,
-    opened: _,
-    estimates,
-    agreed_at,
-    work,
-    parts,
-    closed,
-    payments: _,
-    handover: _,
-  } = now
-
-  estimates == was.estimates
-    and agreed_at == was.agreed_at
-    and work.size == was.work.size
-    and parts == was.parts
-    and closed == was.closed
-}
-
-fn keeps_estimates(was: Repair, now: Repair) -> Bool {
+fn preserves_estimates(was: Repair, now: Repair) -> Bool {
   was.estimates.size <= now.estimates.size and every at in 0..was.estimates.size {
     now.estimates[at].lines == was.estimates[at].lines
       and now.estimates[at].note == was.estimates[at].note
@@ -50,13 +27,13 @@ fn keeps_estimates(was: Repair, now: Repair) -> Bool {
   }
 }
 
-fn keeps_work(was: Repair, now: Repair) -> Bool {
+fn preserves_work(was: Repair, now: Repair) -> Bool {
   was.work.size <= now.work.size and every at in 0..was.work.size {
     now.work[at] == was.work[at] or (Work { ..now.work[at], voided: none }) == was.work[at]
   }
 }
 
-fn keeps_parts(was: Repair, now: Repair) -> Bool {
+fn preserves_parts(was: Repair, now: Repair) -> Bool {
   was.parts.size <= now.parts.size and every at in 0..was.parts.size {
     now.parts[at].description == was.parts[at].description
       and now.parts[at].removed == was.parts[at].removed
@@ -64,11 +41,37 @@ fn keeps_parts(was: Repair, now: Repair) -> Bool {
   }
 }
 
-fn keeps_payments(was: Repair, now: Repair) -> Bool {
+fn preserves_payments(was: Repair, now: Repair) -> Bool {
   was.payments.size <= now.payments.size and every at in 0..was.payments.size {
     now.payments[at] == was.payments[at]
       or (Payment { ..now.payments[at], voided: none }) == was.payments[at]
   }
+}
+
+// Returns whether the repair was open, or this is one of the few changes that a closed one allows:
+// money, the handover, or a manager's voiding of charges, which never raises the bill.
+pub fn respects_closing(was: Repair, now: Repair, is_by_manager: Bool) -> Bool {
+  if was.closed is none { return true }
+
+  // A new field won't compile until it's listed here. The first four are never rewritten anyway.
+  Repair {
+    owner: _,
+    watch: _,
+    opened: _,
+    closed: _,
+    estimates,
+    agreed_at,
+    work,
+    parts,
+    payments: _,
+    handover: _,
+  } = now
+
+  estimates == was.estimates
+    and agreed_at == was.agreed_at
+    and parts == was.parts
+    and work.size == was.work.size
+    and (work == was.work or (is_by_manager and bill_of(now) <= bill_of(was)))
 }
 
 // Returns whether what's been paid is within its limit, or there's no new payment. Other changes
@@ -96,11 +99,6 @@ pub fn hands_over_fairly(was: Repair, now: Repair, is_by_manager: Bool) -> Bool 
   owed = bill_of(now) - paid_on(now)
   handover.balance_cents == owed
     and (owed <= 0 or (is_by_manager and handover.explanation is not none))
-}
-
-// Returns whether a closed repair's charges are as they were, or a manager left its bill no higher.
-pub fn respects_final_bill(was: Repair, now: Repair, is_by_manager: Bool) -> Bool {
-  was.closed is none or now.work == was.work or (is_by_manager and bill_of(now) <= bill_of(was))
 }
 
 fn bill_of(repair: Repair) -> Int {
