@@ -102,5 +102,5 @@ inline fn put(edit state: State, id: Str, take repair: Repair) {
 }
 
 fn error_for(refusal: Refusal) -> error.Error {
-  error.new(refusal.status, "{refusal.message}", code: "{refusal.code()}")
+  error.new(refusal.status, "{refusal.message}", code: "{refusal.code}")
 }
