@@ -51,7 +51,7 @@ test "nothing that Unicode calls invisible or unprintable is readable" {
   for code in 0..0x11_0000 {
     char = Char.of(u32(code)) else continue
     if unicode.is_default_ignorable(char) or not unicode.is_printable(char) {
-      expect not is_readable("{char}")
+      expect not is_fit_for_store("{char}")
     }
   }
 }

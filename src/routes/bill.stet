@@ -13,6 +13,8 @@ pub fn add_routes(edit router: http.Router<Text>) {
   router.write("POST /repairs/:id/work/:number/void", void_work)
 }
 
+// The item isn't a `NewLabel`, since it only names a line of the accepted estimate. An old estimate
+// may have an item that no request could give today, and that still has to be chargeable.
 data NewWork is Json { item: Label, charge_cents: Cents, note: Note = "" }
 
 fn record_work(caller: Staff<Text>, request: Request, id: Str, new: NewWork) -> Response {

@@ -4,7 +4,7 @@ import server/http { Created, Reply, Request, Response, SignedIn, Staff }
 import server/verbs { Verbs }
 import ../record/estimate { Decision, Lines }
 import ../record/repair { Repair }
-import ../record/words { Note, shows_words }
+import ../record/words { Note, is_fit_for_request }
 import ./changes { NoFields, Number, change_repair, check_no_fields }
 import ./views
 
@@ -19,7 +19,7 @@ pub fn add_routes(edit router: http.Router<Text>) {
 }
 
 type NewLines = Lines
-  where it.all(line => shows_words(line.item)), "must have a letter or a digit in each item"
+  where it.all(line => is_fit_for_request(line.item)), "must have a letter or a digit in each item"
 
 data NewEstimate is Json { lines: NewLines, note: Note = "" }
 
