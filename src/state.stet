@@ -42,6 +42,16 @@ pub State is saved_state.Stored {
   fn rules(before: State, after: State, edit tx: Tx) {
     State { repairs: _ } = after  // A new table won't compile until it's listed here.
 
+    // The groups below take this for granted. It has to stay here, since their `proved require`
+    // lines only reach the routes if this function has one of its own.
+    stays_with_owner = tx.keeps_rule(
+      "a repair is never removed, or given to someone else",
+      after.repairs.all_changes(before.repairs, (_, was, now) => {
+        was is none or was?.owner == now?.owner
+      }),
+    )
+    proved require stays_with_owner
+
     opening_rules(before, after, edit tx)
     history_rules(before, after, edit tx)
     author_rules(before, after, edit tx)
@@ -50,16 +60,8 @@ pub State is saved_state.Stored {
   }
 }
 
-// How a repair comes to be stored, and whose it stays.
+// How a repair comes to be stored.
 fn opening_rules(before: State, after: State, edit tx: Tx) {
-  stays_with_owner = tx.keeps_rule(
-    "a repair is never removed, or given to someone else",
-    after.repairs.all_changes(before.repairs, (_, was, now) => {
-      was is none or was?.owner == now?.owner
-    }),
-  )
-  proved require stays_with_owner
-
   opened_by_shop = tx.keeps_rule(
     "only a watchmaker opens a repair",
     after.repairs.all_changes(before.repairs, (_, was, _) => {
