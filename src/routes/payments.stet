@@ -83,7 +83,9 @@ fn void_entry(
     (views.of_payment(repair, at), copy repair.payments[at].other_half)
   })
 
+  prove linked == other_half(old state, id, at)
   if linked is some(link) {
+    spec between = state
     changes.apply(edit state, tx, link.repair_id, (other, signer) => {
       way_back = other.payments.get(link.at)?.other_half
       if link.repair_id == id or way_back != (Link { repair_id: id, at }) {
@@ -92,6 +94,10 @@ fn void_entry(
 
       other.void_payment(link.at, explanation, signer.stamp)
     })
+
+    // The first voiding left the other repair alone, so the second starts from it as it was.
+    prove identical(between.repairs.row(link.repair_id), (old state).repairs.row(link.repair_id))
+    prove voids(between, state, link.repair_id, link.at, explanation, access.stamp_of(tx))
   }
 
   view
