@@ -1,6 +1,10 @@
-// A watch repair shop's record of what each customer agreed to. record/ has a repair and its rules,
-// state.stet stores it, access.stet says who may reach it, and routes/ has the API. privacy.stet
-// proves that the API keeps customers apart.
+// A watch repair shop's record of what each customer agreed to.
+// - record/ has a repair and its entries, and record/repair/ has the methods that change one.
+// - state.stet stores repairs, and has the rules that every change has to pass.
+// - access.stet says who may reach a repair, and roles.stet ranks the staff.
+// - routes/ has the API, which changes a repair only through routes/changes.stet.
+// - headroom.stet says when memory is too short for the shop to keep a part.
+// - privacy.stet proves that the API keeps customers apart.
 //
 // NOTES.md lists what must always hold, and README.md says what makes sure of it.
 
